@@ -1,0 +1,49 @@
+// When a path may be called repeating. It's decided in whole numbers.
+
+// Positions are in micrometers, and directions in thousandths of a degree.
+pub const position_tolerance = 1000
+pub const direction_tolerance = 100
+pub const full_turn = 360_000
+
+pub type Coordinate = Int where -10_000_000 <= it <= 10_000_000
+pub type Direction = Int where 0 <= it < full_turn
+
+// Where a ball bounced, and the direction in which it left.
+pub data Departure { x: Coordinate, y: Coordinate, direction: Direction }
+
+// The rule in the words of the page: within 1 mm and 0.1°, on either side of a full turn.
+spec fn is_back(first: Departure, later: Departure) -> Bool {
+  (dx, dy, turned) = (later.x - first.x, later.y - first.y, later.direction - first.direction)
+  dx * dx + dy * dy <= 1000 * 1000
+    and (-100 <= turned <= 100 or turned >= 360_000 - 100 or turned <= 100 - 360_000)
+}
+
+fn Departure.is_near(self, other: Departure) -> Bool {
+  (dx, dy) = (other.x - @x, other.y - @y)
+  turned = (other.direction - @direction).abs()
+  dx * dx + dy * dy <= position_tolerance * position_tolerance
+    and min(turned, full_turn - turned) <= direction_tolerance
+}
+
+// The fewest bounces after which a path is back at its first, and is leaving it the same way.
+pub fn period(path: [Departure]) -> Size? {
+  claim if result is some(bounces) { 1 <= bounces < path.size and is_back(path[0], path[bounces]) }
+  claim every k in 1..(result else path.size) { not is_back(path[0], path[k]) }
+
+  for bounces in 1..path.size {
+    if path[0].is_near(path[bounces]) { return bounces }
+  }
+
+  none
+}
+
+// A path that only crosses its own track, or only runs parallel to it, is never called repeating.
+pub proof fn half_a_return_is_not_enough(path: [Departure]) {
+  require every k in 1..path.size {
+    1000 <= (path[k].direction - path[0].direction).abs() <= 359_000
+      or (path[k].x - path[0].x).abs() > 1000
+      or (path[k].y - path[0].y).abs() > 1000
+  }
+
+  claim period(path) is none
+}
