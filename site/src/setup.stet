@@ -1,0 +1,44 @@
+// All that a person chooses: the table, what's on it, and where and how the shot is struck.
+import math { tau }
+import shading { Vec2, vec2 }
+import ./course { Course }
+import ./disc { Disc }
+import ./outline { Outline }
+import ./polygon
+import ./tally { most_pockets }
+
+// The table stays within this distance of the origin along each axis.
+pub const room = vec2(1.62, 1.16)
+pub const most_posts = 12
+
+// The balls are struck from at least this far from any cushion, post or pocket.
+const elbow_room: F32 = 0.015
+const least_area: F32 = 0.3
+
+// The balls leave `striker` evenly over the angle `spread`, with `aim` in the middle. Both angles
+// are in radians.
+pub data Setup {
+  outline: Outline,
+  posts: List<Disc> = [],
+  pockets: List<Disc> = [],
+  striker: Vec2,
+  aim: F32 = -0.9,
+  spread: F32 = tau,
+}
+
+pub fn Setup.course(self) -> Course { Course(@outline.cushions(), @posts, @pockets) }
+
+// Whether there's a proper table, with the striker out in the open on it.
+pub fn Setup.is_playable(self) -> Bool {
+  ring = @outline.points()
+  ring.all(point => point.x.abs() <= room.x and point.y.abs() <= room.y)
+    and polygon.area(ring) >= least_area
+    and polygon.is_simple(ring)
+    and polygon.signed_distance(ring, @striker) <= -elbow_room
+    and @posts.size <= most_posts
+    and @pockets.size <= most_pockets
+    and (@posts + @pockets).all(
+      disc => disc.distance_to(@striker) >= elbow_room
+        and polygon.signed_distance(ring, disc.center) < disc.radius / 2
+    )
+}
