@@ -1,0 +1,40 @@
+import test_tabs { css, open_tab, wait }
+import ./onlooker {
+  brightness, frame, is_bare_cloth, is_wood, light_near, open_page, table_color, watch,
+}
+
+with test_tabs
+
+test "a browser with no GPU is told so" {
+  expect open_tab("/").has_text(css("body"), "This page needs WebGPU")
+}
+
+test "the ring spreads from one focus of the oval, leaves trails, and meets at the other" {
+  set_time_limit(180s)
+  tab = open_page()
+  watch(tab, 2)
+  expect is_wood(table_color(tab, 1.54, 0)) and is_wood(table_color(tab, 0, -1.12))
+  expect is_bare_cloth(table_color(tab, 0.6, 0.3))
+  expect brightness(table_color(tab, 1.6, 1.1)) < 22
+
+  // The balls have rolled half a meter. Those that went up are blue, and those that went down are
+  // red.
+  expect light_near(tab, -0.541, 0) > 170
+  (above, below) = (table_color(tab, -1.041, -0.25), table_color(tab, -1.041, 0.25))
+  expect above.b > above.r + 20 and below.r > below.b + 20
+  expect light_near(tab, 1.041, 0) < 45
+
+  wait(frame * 9)
+  watch(tab, 1)
+  expect light_near(tab, 1.041, 0) > 245
+  expect light_near(tab, -0.541, 0) < 130
+}
+
+test "posts and pockets are drawn where they stand" {
+  set_time_limit(180s)
+  tab = open_page()
+  tab.click("Pool")
+  watch(tab, 2)
+  expect is_wood(table_color(tab, 0.62, 0)) and is_bare_cloth(table_color(tab, 0.98, 0))
+  expect brightness(table_color(tab, 0, -0.87)) < 6 and is_wood(table_color(tab, 0.3, -0.87))
+}

@@ -1,0 +1,48 @@
+// Helpers for the tests that open the page. The GPU is drawn in software, at about a frame a
+// second, so nothing is drawn until a test looks.
+import test_tabs { BrowserTab, TestColor, css, open_blank_tab, wait }
+
+pub const frame = 250ms
+
+pub fn open_page() -> BrowserTab {
+  tab = open_blank_tab()
+  tab.add_gpu()
+  tab.resize(960, 640)
+  tab.set_frame_rate(4)
+  tab.set_gpu_drawing(false)
+  tab.visit("/")
+  tab
+}
+
+// Draws this many frames.
+pub fn watch(tab: BrowserTab, frames: Int) {
+  tab.set_gpu_drawing(true)
+  wait(frame * frames)
+  tab.set_gpu_drawing(false)
+}
+
+// The pixel of the table's canvas for a place that's given in meters.
+fn pixel_of(tab: BrowserTab, x: F64, y: F64) -> (F64, F64) {
+  box = tab.bounding_box(css("#table"))
+  scale = min(box.width / 3.5, box.height / 2.56)
+  (box.width / 2 + x * scale, box.height / 2 + y * scale)
+}
+
+pub fn table_color(tab: BrowserTab, x: F64, y: F64) -> TestColor {
+  (left, top) = pixel_of(tab, x, y)
+  tab.color_at(css("#table"), left, top)
+}
+
+pub fn brightness(color: TestColor) -> Int { max(color.r, max(color.g, color.b)) }
+
+// The brightest that the table is within a pixel of a place.
+pub fn light_near(tab: BrowserTab, x: F64, y: F64) -> Int {
+  (left, top) = pixel_of(tab, x, y)
+  around = [(0.0, 0.0), (-1.0, 0.0), (1.0, 0.0), (0.0, -1.0), (0.0, 1.0)]
+  around.map(((dx, dy)) => brightness(tab.color_at(css("#table"), left + dx, top + dy))).max()
+    else 0
+}
+
+pub fn is_bare_cloth(color: TestColor) -> Bool { color.r < 15 and color.r + 8 < color.b < 45 }
+
+pub fn is_wood(color: TestColor) -> Bool { 35 < color.r < 110 and color.r > color.g > color.b }

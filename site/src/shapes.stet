@@ -1,0 +1,95 @@
+// Adds light to a picture in simple shapes. Each function asks a closure for its shapes by number.
+//
+// They're drawn as one long list of corners, which is far quicker than an instance for each shape.
+import graphics as g
+import shading { Rgb, Vec2, smoothstep, vec2 }
+
+pub data Dot { at: Vec2, color: Rgb }
+pub data Line { start: Vec2, end: Vec2, color: Rgb }
+
+// What a corner hands on to its pixels. `offset` runs from -1 to 1 across the shape.
+data Paint { color: Rgb, offset: Vec2 }
+
+// Each speck is one pixel.
+pub fn draw_specks(edit pass: g.RenderPass, count: u32, speck: pure fn(Size) -> Dot?) {
+  camera = pass.camera
+  pass.draw(
+    :points,
+    count,
+    1,
+    :add,
+    (k, _) => {
+      Dot { at, color } = try speck(k)
+      (camera.project(at), color)
+    },
+    (_, color, _) => color.opaque(),
+  )
+}
+
+// Each line is one pixel wide, with hard edges.
+pub fn draw_lines(edit pass: g.RenderPass, count: u32, line: pure fn(Size) -> Line) {
+  camera = pass.camera
+  pass.draw(
+    :lines,
+    2 * Int(count),
+    1,
+    :add,
+    (k, _) => {
+      Line { start, end, color } = line(k / 2)
+      if start == end { return none }
+
+      // A slanting line has fewer pixels for its length, so each of them gets more light.
+      slant = (end - start).length() / (end - start).max_abs_component()
+      (camera.project(if k % 2 == 0 { start } else { end }), color * slant)
+    },
+    (_, color, _) => color.opaque(),
+  )
+}
+
+pub fn draw_dots(edit pass: g.RenderPass, count: u32, radius: F32, dot: pure fn(Size) -> Dot?) {
+  camera = pass.camera
+  pass.draw(
+    :triangles,
+    6 * Int(count),
+    1,
+    :add,
+    (k, _) => {
+      Dot { at, color } = try dot(k / 6)
+      offset = corner(k)
+      (camera.project(at + offset * radius), Paint { color, offset })
+    },
+    (_, paint, _) => paint.color.with_alpha(smoothstep(1, 0.45, paint.offset.length())),
+  )
+}
+
+// A stroke fades to nothing at `radius` on either side. Its ends are square, so strokes join
+// evenly.
+pub fn draw_strokes(edit pass: g.RenderPass, count: u32, radius: F32, line: pure fn(Size) -> Line) {
+  camera = pass.camera
+  pass.draw(
+    :triangles,
+    6 * Int(count),
+    1,
+    :add,
+    (k, _) => {
+      Line { start, end, color } = line(k / 6)
+      offset = corner(k)
+      aside = (end - start).normalize_or_zero().perpendicular() * (offset.y * radius)
+      (camera.project(start.mix(end, offset.x / 2 + 0.5) + aside), Paint { color, offset })
+    },
+    (_, paint, _) => paint.color.with_alpha(1 - paint.offset.y.abs()),
+  )
+}
+
+// Every six numbers are the corners of two triangles that make a square.
+table corner_of(number: u32) -> (F32, F32) {
+  0      => (-1, -1)
+  1 or 4 => (1, -1)
+  2 or 3 => (-1, 1)
+  else   => (1, 1)
+}
+
+fn corner(k: Size) -> Vec2 {
+  (x, y) = corner_of(u32.wrap(k) % 6)
+  vec2(x, y)
+}

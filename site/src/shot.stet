@@ -1,0 +1,53 @@
+// The hundred thousand balls, which stay on the GPU.
+import gpu
+import shading { Vec2, direction }
+import ./ball { Ball }
+import ./course { Course }
+import ./setup { Setup }
+import ./tally { shot_size }
+import ./timetable { Tick, last_tick }
+
+// One ball in this many is a bead. It's drawn larger, so that the eye can follow it in the crowd.
+pub const bead_spacing = 625
+pub const bead_count = shot_size / bead_spacing
+
+pub data Stretch { start: Vec2, end: Vec2 }
+
+// `tint` runs from 0 to 1 across the fan that the balls were struck in. In the last step, the ball
+// rolled along `approach`, and if it then bounced, along `rebound`.
+pub data Member { ball: Ball, tint: F32, approach: Stretch, rebound: Stretch }
+
+// The last step took the clock from `before` to `now`.
+pub type Shot {
+  pub readonly course: Course,
+  pub readonly members: gpu.Buffer<Member>,
+  pub readonly before: Tick = 0,
+  pub readonly now: Tick = 0,
+}
+  claim @members.size == shot_size
+
+pub fn Shot.strike(setup: Setup) -> Shot {
+  (course, from, aim, spread) = (setup.course(), setup.striker, setup.aim, setup.spread)
+  members = gpu.Buffer.filled_by(shot_size, k => {
+    tint = F32(k) / shot_size
+    ball = Ball.strike(course, from, direction(aim + (tint - 0.5) * spread))
+    still = Stretch { start: from, end: from }
+    Member { ball, tint, approach: still, rebound: still }
+  })
+
+  Shot { course, members }
+}
+
+pub fn Shot.advance(edit self, ticks: u32) {
+  (@before, @now) = (@now, min(@now + ticks, last_tick))
+  (course, before, now) = (@course, @before, @now)
+  @members.each((_, edit member) => member.roll(course, before, now))
+}
+
+fn Member.roll(edit self, course: Course, before: Tick, now: Tick) {
+  leg = @ball.leg
+  @approach = Stretch { start: @ball.position(before), end: @ball.position(now) }
+  @ball.roll(course, now)
+  end = @ball.position(now)
+  @rebound = Stretch { start: if @ball.leg == leg { end } else { @ball.from }, end }
+}
