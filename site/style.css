@@ -1,4 +1,52 @@
-html, body { margin: 0; height: 100%; overflow: hidden; font: 16px/1.5 system-ui, sans-serif; color: white; background: black; }
-canvas { position: fixed; inset: 0; width: 100%; height: 100%; touch-action: none; }
-p { position: fixed; margin: 1rem; }
-nav { position: fixed; }
+@import "stet/look";
+@palette { color: #e3b465; gray: cool }
+
+:root { color-scheme: dark; --font-size: 14px; --brass: #e3b465; --ink: #dfe3f0; --faint: #929ab4; --rule: #1f2336; }
+html, body { margin: 0; height: 100%; background: #090a11; color: var(--ink); }
+
+main {
+  display: grid;
+  grid-template: "header aside" auto "stage aside" minmax(0, 1fr) "footer aside" auto / minmax(0, 1fr) clamp(20rem, 29vw, 34rem);
+  height: 100dvh;
+}
+
+/* The title and the choice of tables */
+main > header { grid-area: header; display: flex; flex-wrap: wrap; align-items: center; justify-content: space-between; gap: 0.3rem 1rem; padding: 0.8rem 1.25rem 0; }
+h1 { margin: 0; font: 400 1.45rem/1.2 Georgia, "Iowan Old Style", serif; letter-spacing: 0; }
+h1 em { color: var(--brass); }
+nav { display: flex; flex-wrap: wrap; gap: 1px; }
+nav button { color: var(--faint); padding-inline: 0.55rem; }
+nav button[aria-pressed=true] { color: var(--brass); background: #e3b4651c; }
+
+/* The table */
+.stage { grid-area: stage; position: relative; container-type: size; touch-action: none; user-select: none; -webkit-user-select: none; }
+canvas { position: absolute; inset: 0; width: 100%; height: 100%; }
+.no-gpu { position: absolute; inset: 40% 1rem auto; text-align: center; }
+
+main > footer { grid-area: footer; display: grid; gap: 0.6rem; padding: 0 1.25rem 0.9rem; }
+.caption { margin: 0; min-height: 1.4em; text-align: center; font: italic 1.05rem/1.4 Georgia, "Iowan Old Style", serif; color: #c5cadd; }
+.toolbar { display: flex; flex-wrap: wrap; justify-content: center; gap: 0.5rem 1.5rem; }
+.toolbar .row { --gap: 0.25rem; }
+
+/* The panel */
+aside { grid-area: aside; overflow-y: auto; background: #0d0f1a; border-left: 1px solid var(--rule); }
+aside section { display: grid; gap: 0.55rem; padding: 0.9rem 1.1rem; border-bottom: 1px solid var(--rule); }
+aside section:last-child { border: 0; }
+
+.counts { display: grid; grid-template-columns: repeat(3, 1fr); margin: 0; }
+.counts div { display: block; }
+.counts dt { color: var(--faint); font-size: 0.8rem; font-weight: 400; }
+.counts dd { margin: 0; font-size: 1.3rem; font-variant-numeric: tabular-nums; }
+meter { width: 100%; height: 4px; }
+
+.sliders { display: grid; gap: 0.4rem; }
+.sliders label { display: flex; align-items: center; gap: 0.5rem; font-weight: 400; }
+.sliders span { flex: 0 0 3.9rem; }
+.sliders input { flex: 1; min-width: 0; }
+.reading { color: var(--faint); text-align: right; font-variant-numeric: tabular-nums; }
+
+@media (max-width: 820px) {
+  main { grid-template: "header" auto "stage" min(76vw, 80dvh) "footer" auto "aside" auto / minmax(0, 1fr); height: auto; }
+  aside { border-left: 0; border-top: 1px solid var(--rule); }
+  .caption { min-height: 2.8em; font-size: 0.95rem; }
+}

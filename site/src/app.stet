@@ -1,54 +1,64 @@
-// The page. It moves the world on and draws it at each frame.
+// The page: the table with its tools, and a panel beside it.
 import browser
-import gpu
-import graphics
+import icons { Icon }
+import ./panel
+import ./play
 import ./scenes { Scene }
-import ./timetable { to_ticks }
-import ./world { World }
-
-var screen: HTMLCanvasElement? = none
-var has_gpu: Bool? = none
-var scene = Scene.oval
-
-// A browser may take its GPU away, as after a long sleep, and then have none for a while.
-task find_gpu {
-  loop {
-    @has_gpu = await gpu.start()
-    if @has_gpu == true {
-      await gpu.lost()
-      @has_gpu = none
-    }
-
-    await sleep(2s)
-  }
-}
-
-task play {
-  run while @has_gpu == true and @screen is some(canvas)
-  restart on @scene
-
-  var world = World(@scene.setup())
-  var last_frame = await Window.next_frame()
-  loop {
-    now = await Window.next_frame()
-
-    // A hidden tab gets no frames, so the gap is limited.
-    seconds = min(now - last_frame, 250.0) / 1000.0
-    last_frame = now
-    graphics.resize_to_display(canvas)
-    world.advance(to_ticks(F32(seconds)))
-    world.draw_table(canvas, 1.2)
-  }
-}
+import ./session
 
 view Page() {
   <main>
-    <canvas id="table" role="img" aria-label="The table" on.mount={@screen = element}></canvas>
-    <nav>
-      for choice in Scene.all {
-        <button on.click={@scene = choice}>{choice.title}</button>
+    <header>
+      <h1>"One Shot, " <em>"Every Direction"</em></h1>
+      <Scenes/>
+    </header>
+    <div class="stage">
+      <canvas
+        id="table"
+        role="img"
+        aria-label="The table"
+        on.mount={play.use_table_canvas(element)}
+      ></canvas>
+      if play.has_gpu == false {
+        <p class="no-gpu" role="alert">
+          "This page needs WebGPU, and this browser doesn't offer it."
+        </p>
       }
-    </nav>
-    if @has_gpu == false { <p>"This page needs WebGPU."</p> }
+    </div>
+    <footer>
+      <p class="caption">{scenes.caption(session.scene)}</p>
+      <div class="toolbar"><Transport/></div>
+    </footer>
+    <aside>
+      <section><panel.Counts/></section>
+      <section><panel.Sliders/></section>
+    </aside>
   </main>
+}
+
+view Scenes() {
+  <nav aria-label="Tables">
+    for choice in Scene.all {
+      <button
+        class="ghost small"
+        aria-pressed={session.scene == choice}
+        on.click={session.show(choice)}
+      >
+        {choice.title}
+      </button>
+    }
+  </nav>
+}
+
+view Transport() {
+  <div class="row">
+    <button class="primary" on.click={session.strike()}><Icon name={icons.sun}/>"Strike"</button>
+    <button
+      class="ghost icon"
+      aria-label={if session.is_paused { "Play" } else { "Pause" }}
+      on.click={session.toggle_pause()}
+    >
+      <Icon name={if session.is_paused { icons.play } else { icons.pause }}/>
+    </button>
+  </div>
 }

@@ -1,6 +1,7 @@
 import test_tabs { css, open_tab, wait }
 import ./onlooker {
-  brightness, frame, is_bare_cloth, is_wood, light_near, open_page, table_color, watch,
+  brightness, counts, number_in, frame, is_bare_cloth, is_wood, light_near, open_page, table_color,
+  watch,
 }
 
 with test_tabs
@@ -37,4 +38,48 @@ test "posts and pockets are drawn where they stand" {
   watch(tab, 2)
   expect is_wood(table_color(tab, 0.62, 0)) and is_bare_cloth(table_color(tab, 0.98, 0))
   expect brightness(table_color(tab, 0, -0.87)) < 6 and is_wood(table_color(tab, 0.3, -0.87))
+}
+
+test "the balls on the table and in the pockets total the shot, and a strike brings them all back" {
+  set_time_limit(180s)
+  tab = open_page()
+  tab.click("Pool")
+  var last_pocketed = 0
+  for _ in 0..4 {
+    wait(2s)
+    (rolling, pocketed) = (number_in(counts(tab)[0]), number_in(counts(tab)[1]))
+    expect rolling + pocketed == 100_000 and pocketed > last_pocketed
+    last_pocketed = pocketed
+  }
+
+  tab.click("Strike")
+  wait(frame)
+  expect counts(tab) == ["100,000", "0", "0.4 m"]
+}
+
+test "the pace sets how fast the clock runs, and a pause stops it" {
+  set_time_limit(180s)
+  tab = open_page()
+  wait(1s)
+  expect counts(tab)[2] == "1.0 m"
+  tab.type("Pace", "4")
+  wait(1s)
+  expect counts(tab)[2] == "5.0 m" and tab.is_visible("4.0 m/s")
+  tab.click("Pause")
+  wait(1s)
+  expect counts(tab)[2] == "5.0 m"
+  tab.click("Play")
+  wait(1s)
+  expect counts(tab)[2] == "9.0 m"
+}
+
+test "the table comes back after the GPU is lost" {
+  set_time_limit(180s)
+  tab = open_page()
+  tab.click("Post")
+  wait(1s)
+  tab.lose_gpu(missing_for: 1s)
+  wait(3s)
+  watch(tab, 1)
+  expect is_wood(table_color(tab, 0.1, 0.1)) and counts(tab)[0] == "100,000"
 }

@@ -1,7 +1,7 @@
 // The picture of the table itself: its cloth, its rail, its posts and its pockets.
 import gpu
 import graphics as g
-import shading { Camera2d, Quad, Rgb, Rgba, Vec2, exp, rgb, rgba, smoothstep, vec2 }
+import shading { Camera2d, Quad, Rgb, Rgba, Vec2, exp, rgb, rgba, saturate, smoothstep, vec2 }
 import ./course { Course }
 import ./disc { Disc }
 import ./framing { Framing, shown }
@@ -53,7 +53,7 @@ pub fn Furniture.color_at(self, point: Vec2, pixel: F32) -> Rgb {
 
 // `facing` is 1 where the outside of the rail faces the lamp, and -1 where its inside does.
 fn rail_color(distance: F32, facing: F32, pixel: F32) -> Rgb {
-  slope = distance / rail_width * 2 - 1
+  slope = saturate(distance / rail_width) * 2 - 1
   wood = walnut * (1.1 + slope * facing * 0.8 - slope.powi(4) * 0.5)
   edging = brass * (0.34 - facing * 0.2)
   edging.mix(wood, smoothstep(-pixel, pixel, distance - 0.008))

@@ -46,3 +46,10 @@ pub fn light_near(tab: BrowserTab, x: F64, y: F64) -> Int {
 pub fn is_bare_cloth(color: TestColor) -> Bool { color.r < 15 and color.r + 8 < color.b < 45 }
 
 pub fn is_wood(color: TestColor) -> Bool { 35 < color.r < 110 and color.r > color.g > color.b }
+
+// The balls on the table, the balls in pockets, and the distance rolled.
+pub fn counts(tab: BrowserTab) -> List<Text> { tab.texts(css(".counts dd")) }
+
+pub fn number_in(text: Str) -> Int {
+  text.replace(",", "").to_int() else panic("it isn't a number")
+}

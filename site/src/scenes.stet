@@ -5,16 +5,29 @@ import ./disc { Disc }
 import ./outline { Outline, Side, ellipse, polygon }
 import ./setup { Setup }
 
-pub table Scene | title: Str | caption: Str {
-  oval          | "Oval"     | "Struck from one focus of an ellipse, every ball meets the others at the second."
-  circle        | "Circle"   | "Off center, the ring folds over, and the folds draw the curves that light makes in a cup."
-  weave         | "Weave"    | "A narrow fan that passes between the foci never leaves a hyperbola."
-  lens          | "Lens"     | "Two parabolas share a focus. They turn a ring into straight lines, and back."
-  triangle      | "Triangle" | "Flat cushions never bend the ring. They only fold it up like a kaleidoscope."
-  pebble        | "Pebble"   | "Bend the oval a little, and the map breaks into calm islands in a chaotic sea."
-  stadium       | "Stadium"  | "These balls start within one degree of each other. It makes no difference for long."
-  post          | "Post"     | "One round post is enough to scatter a square table into chaos."
-  pool          | "Pool"     | "Each ball finds a pocket in the end, or a path that misses them all."
+// The notches are where the sliders for the pace and the trails are set.
+pub table Scene | title: Str | pace_notch: Int | trail_notch: Int {
+  oval          | "Oval"     | 0               | 1
+  circle        | "Circle"   | 0               | 3
+  weave         | "Weave"    | 6               | 9
+  lens          | "Lens"     | 0               | 0
+  triangle      | "Triangle" | 0               | -1
+  pebble        | "Pebble"   | 3               | 5
+  stadium       | "Stadium"  | 2               | 5
+  post          | "Post"     | 0               | 0
+  pool          | "Pool"     | 1               | -1
+}
+
+pub table caption(scene: Scene) -> Str {
+  :oval     => "Struck from one focus of an ellipse, every ball meets the others at the second."
+  :circle   => "Off center, the ring folds over, and the folds draw the curves that light makes in a cup."
+  :weave    => "A narrow fan that passes between the foci never leaves a hyperbola."
+  :lens     => "Two parabolas share a focus. They turn a ring into straight lines, and back."
+  :triangle => "Flat cushions never bend the ring. They only fold it up like a kaleidoscope."
+  :pebble   => "Bend the oval a little, and the map breaks into calm islands in a chaotic sea."
+  :stadium  => "These balls start within one degree of each other. It makes no difference for long."
+  :post     => "One round post is enough to scatter a square table into chaos."
+  :pool     => "Each ball finds a pocket in the end, or a path that misses them all."
 }
 
 pub fn Scene.setup(self) -> Setup {

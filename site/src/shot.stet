@@ -4,7 +4,7 @@ import shading { Vec2, direction }
 import ./ball { Ball }
 import ./course { Course }
 import ./setup { Setup }
-import ./tally { shot_size }
+import ./tally { Place, shot_size }
 import ./timetable { Tick, last_tick }
 
 // One ball in this many is a bead. It's drawn larger, so that the eye can follow it in the crowd.
@@ -50,4 +50,10 @@ fn Member.roll(edit self, course: Course, before: Tick, now: Tick) {
   @ball.roll(course, now)
   end = @ball.position(now)
   @rebound = Stretch { start: if @ball.leg == leg { end } else { @ball.from }, end }
+}
+
+// Where each ball is at this moment, for the page to read back and count.
+pub fn Shot.places(self) -> gpu.Buffer<Place> {
+  members = @members
+  gpu.Buffer.filled_by(shot_size, k => members.items()[k].ball.place)
 }

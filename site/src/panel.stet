@@ -1,0 +1,51 @@
+// The figures and the sliders beside the table.
+import ./play
+import ./session
+import ./tally { shot_size }
+import ./timetable { ticks_per_meter }
+
+pub view Counts() {
+  <dl class="counts">
+    <div><dt>"On the table"</dt><dd>{play.tally.rolling().with_commas()}</dd></div>
+    <div><dt>"In pockets"</dt><dd>{play.tally.pocketed().with_commas()}</dd></div>
+    <div><dt>"Rolled"</dt><dd>"{(F64(play.counted_at) / ticks_per_meter).to_fixed(1)} m"</dd></div>
+  </dl>
+  <meter aria-label="Balls on the table" max={shot_size} value={play.tally.rolling()}></meter>
+}
+
+pub view Sliders() {
+  <div class="sliders">
+    <Slider
+      label="Pace"
+      reading="{session.pace.to_fixed(1)} m/s"
+      low={-4}
+      high={8}
+      notch={session.pace_notch}
+      on.slide={session.set_pace(value)}
+    />
+    <Slider
+      label="Trails"
+      reading="{session.trail_length.to_fixed(1)} m"
+      low={-6}
+      high={11}
+      notch={session.trail_notch}
+      on.slide={session.set_trail(value)}
+    />
+  </div>
+}
+
+view Slider(label: Str, reading: Str, low: Int, high: Int, notch: Int, on.slide: Int) {
+  <label>
+    <span>{label}</span>
+    <input
+      type="range"
+      aria-label={label}
+      aria-valuetext={reading}
+      min={low}
+      max={high}
+      value={notch}
+      on.input={on.slide(value)}
+    />
+    <span class="reading">{reading}</span>
+  </label>
+}

@@ -1,0 +1,68 @@
+// The loop that moves the world on and draws it, and the figures that it reads back for the page.
+import browser
+import gpu
+import graphics
+import ./session
+import ./tally { Place, Tally }
+import ./timetable { Tick, to_ticks }
+import ./world { World }
+
+// In milliseconds. A hidden tab gets no frames, and doesn't make up for them.
+const longest_frame = 250.0
+const time_between_counts = 200.0
+
+pub var has_gpu: Bool? = none
+var table_canvas: HTMLCanvasElement? = none
+
+// The latest count of the balls, and the clock when it was taken.
+pub var tally = Tally()
+pub var counted_at: Tick = 0
+
+pub fn use_table_canvas(canvas: HTMLCanvasElement) { @table_canvas = canvas }
+
+// A browser may take its GPU away, as after a long sleep, and then have none for a while.
+task find_gpu {
+  loop {
+    @has_gpu = await gpu.start()
+    if @has_gpu == true {
+      await gpu.lost()
+      count.stop()
+      @has_gpu = none
+    }
+
+    await sleep(2s)
+  }
+}
+
+task play {
+  run while @has_gpu == true and @table_canvas is some(canvas)
+
+  var world = new_world(), strikes = session.strikes
+  var last_frame = await Window.next_frame(), last_count = 0.0
+  loop {
+    now = await Window.next_frame()
+    seconds = F32(min(now - last_frame, longest_frame) / 1000)
+    last_frame = now
+    if replace(edit strikes, session.strikes) != session.strikes { world = new_world() }
+
+    world.advance(if session.is_paused { 0 } else { to_ticks(seconds * session.pace) })
+    graphics.resize_to_display(canvas, most_pixels: 2_500_000)
+    world.draw_table(canvas, session.trail_length)
+    if now - last_count >= time_between_counts {
+      last_count = now
+      count(world.shot.places(), world.shot.now)
+    }
+  }
+}
+
+fn new_world() -> World {
+  count.stop()
+  (@tally, @counted_at) = (Tally(), 0)
+  World(session.setup)
+}
+
+action count(take places: gpu.Buffer<Place>, now: Tick) {
+  skip if running
+
+  (@tally, @counted_at) = (Tally.of(await places.read()), now)
+}
