@@ -21,7 +21,23 @@ nav button[aria-pressed=true] { color: var(--brass); background: #e3b4651c; }
 /* The table */
 .stage { grid-area: stage; position: relative; container-type: size; touch-action: none; user-select: none; -webkit-user-select: none; }
 canvas { position: absolute; inset: 0; width: 100%; height: 100%; }
+.stage { cursor: crosshair; overflow: hidden; }
 .no-gpu { position: absolute; inset: 40% 1rem auto; text-align: center; }
+
+/* This layer has the shape of `shown` in framing.stet. */
+.handles { position: absolute; inset: 0; margin: auto; width: min(100cqw, 100cqh * 3.5 / 2.56); height: min(100cqh, 100cqw * 2.56 / 3.5); pointer-events: none; }
+.handle, .focus { position: absolute; translate: -50% -50%; }
+.focus { color: #fff9; font: 300 18px/1 sans-serif; }
+.handle { --size: 12px; display: grid; place-items: center; box-sizing: border-box; width: var(--size); height: var(--size); min-height: 0; padding: 0; border: 1px solid var(--brass); border-radius: 50%; background: #1a120c; color: var(--brass); font: 600 10px/1 system-ui, sans-serif; cursor: grab; pointer-events: auto; transition: scale 0.12s, opacity 0.2s; }
+.handle::after { content: ""; position: absolute; inset: -8px; border-radius: 50%; }
+.handle:hover, .handle:focus-visible { scale: 1.25; opacity: 1; }
+.handle.cushion { --size: 19px; }
+.handle.corner { border-radius: 2px; }
+.handle.center { --size: 16px; background: none; opacity: 0.45; }
+.handle.edge { --size: 9px; cursor: ew-resize; }
+.handle.striker { --size: 20px; border: 2px solid white; background: none; box-shadow: 0 0 0 1px #0008; }
+.handle.aim { --size: 11px; border-color: #000a; background: white; }
+.stage.erasing .handle { pointer-events: none; }
 
 main > footer { grid-area: footer; display: grid; gap: 0.6rem; padding: 0 1.25rem 0.9rem; }
 .caption { margin: 0; min-height: 1.4em; text-align: center; font: italic 1.05rem/1.4 Georgia, "Iowan Old Style", serif; color: #c5cadd; }

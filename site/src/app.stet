@@ -1,10 +1,11 @@
 // The page: the table with its tools, and a panel beside it.
-import browser
 import icons { Icon }
 import ./panel
-import ./play
 import ./scenes { Scene }
 import ./session
+import ./stage
+
+const own_table = "Drag a letter to bend its cushion, or press on the cloth to strike from there."
 
 view Page() {
   <main>
@@ -12,22 +13,10 @@ view Page() {
       <h1>"One Shot, " <em>"Every Direction"</em></h1>
       <Scenes/>
     </header>
-    <div class="stage">
-      <canvas
-        id="table"
-        role="img"
-        aria-label="The table"
-        on.mount={play.use_table_canvas(element)}
-      ></canvas>
-      if play.has_gpu == false {
-        <p class="no-gpu" role="alert">
-          "This page needs WebGPU, and this browser doesn't offer it."
-        </p>
-      }
-    </div>
+    <stage.Stage/>
     <footer>
-      <p class="caption">{scenes.caption(session.scene)}</p>
-      <div class="toolbar"><Transport/></div>
+      <p class="caption">{stage.advice else session.scene.map(scenes.caption) else own_table}</p>
+      <div class="toolbar"><Transport/><stage.Tools/><History/></div>
     </footer>
     <aside>
       <section><panel.Counts/></section>
@@ -59,6 +48,27 @@ view Transport() {
       on.click={session.toggle_pause()}
     >
       <Icon name={if session.is_paused { icons.play } else { icons.pause }}/>
+    </button>
+  </div>
+}
+
+view History() {
+  <div class="row">
+    <button
+      class="ghost icon"
+      aria-label="Undo"
+      disabled={not session.history.can_undo()}
+      on.click={session.go_back()}
+    >
+      <Icon name={icons.undo_2}/>
+    </button>
+    <button
+      class="ghost icon"
+      aria-label="Redo"
+      disabled={not session.history.can_redo()}
+      on.click={session.go_forward()}
+    >
+      <Icon name={icons.redo_2}/>
     </button>
   </div>
 }

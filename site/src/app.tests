@@ -1,7 +1,7 @@
 import test_tabs { css, open_tab, wait }
 import ./onlooker {
-  brightness, counts, number_in, frame, is_bare_cloth, is_wood, light_near, open_page, table_color,
-  watch,
+  brightness, counts, number_in, frame, is_bare_cloth, is_wood, light_near, open_page, point_at,
+  press_at, table_color, watch,
 }
 
 with test_tabs
@@ -82,4 +82,75 @@ test "the table comes back after the GPU is lost" {
   wait(3s)
   watch(tab, 1)
   expect is_wood(table_color(tab, 0.1, 0.1)) and counts(tab)[0] == "100,000"
+}
+
+test "a dragged cushion bends, with a preview of the rays, and Undo straightens it" {
+  set_time_limit(180s)
+  tab = open_page()
+  expect tab.count(css(".focus")) == 2
+  point_at(tab, 0, -1.08)
+  tab.pointer_down()
+  point_at(tab, 0, -0.9)
+  point_at(tab, 0, -0.7)
+  watch(tab, 1)
+  expect is_wood(table_color(tab, 0, -0.74)) and brightness(table_color(tab, 0, -1.12)) < 22
+  expect light_near(tab, 0.6, 0.3) > 60
+  expect tab.count(css(".focus")) == 0 and tab.has_text(css(".caption"), "Drag a letter")
+
+  tab.pointer_up()
+  watch(tab, 1)
+  expect is_wood(table_color(tab, 0, -0.74)) and is_bare_cloth(table_color(tab, 0.6, 0.3))
+
+  tab.click("Undo")
+  watch(tab, 1)
+  expect is_wood(table_color(tab, 0, -1.12)) and tab.is_disabled("Undo")
+  expect tab.has_text(css(".caption"), "Struck from one focus")
+}
+
+test "a press on the cloth strikes from there, and one on the floor does nothing" {
+  set_time_limit(180s)
+  tab = open_page()
+  press_at(tab, 1.6, 1.1)
+  expect tab.is_disabled("Undo")
+  press_at(tab, 0.5, 0.3)
+  watch(tab, 1)
+  expect light_near(tab, 0.75, 0.3) > 170 and is_bare_cloth(table_color(tab, -1, 0.1))
+}
+
+test "a pocket that's cut at the other focus takes the whole shot" {
+  set_time_limit(180s)
+  tab = open_page()
+  tab.click("Cut pocket")
+  press_at(tab, 1.02, 0.02)
+  wait(3s)
+  expect counts(tab) == ["0", "100,000", "3.0 m"]
+}
+
+test "a post can be added, made larger and erased" {
+  set_time_limit(180s)
+  tab = open_page()
+  tab.click("Add post")
+  press_at(tab, 0.5, 0.3)
+  point_at(tab, 0.34, 0.3)
+  tab.pointer_down()
+  point_at(tab, 0.1, 0.3)
+  tab.pointer_up()
+  watch(tab, 1)
+  expect is_wood(table_color(tab, 0.5, -0.05)) and is_bare_cloth(table_color(tab, 0.5, -0.15))
+
+  tab.click("Erase")
+  press_at(tab, 0.5, 0.3)
+  watch(tab, 1)
+  expect is_bare_cloth(table_color(tab, 0.5, -0.05))
+}
+
+test "the arrow keys move a handle, and Delete removes a post" {
+  set_time_limit(180s)
+  tab = open_page()
+  tab.click("Post")
+  for _ in 0..5 { tab.press_in("Center of post 1", "right") }
+  watch(tab, 1)
+  expect is_wood(table_color(tab, 0.42, 0)) and is_bare_cloth(table_color(tab, -0.3, 0))
+  tab.press_in("Center of post 1", "delete")
+  expect not tab.is_visible("Center of post 1")
 }

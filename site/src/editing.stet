@@ -87,13 +87,22 @@ fn moved(take setup: Setup, handle: Handle, to: Vec2) -> Setup {
 }
 
 // Returns the new disc's handle, or none if it can't go there.
-pub fn add(edit setup: Setup, kind: Kind, center: Vec2) -> Handle? {
+pub fn add(edit setup: Setup, kind: Kind, point: Vec2) -> Handle? {
   claim if result is none { identical(setup, old setup) } else { setup.is_playable() }
 
   var proposed = setup
   index = discs(proposed, kind).size
+  center = snapped(setup, :center(kind, index), point)
   discs(edit proposed, kind).push(Disc { center, radius: kind.first_radius })
   if adopt(edit setup, proposed) { Handle.center(kind, index) } else { none }
+}
+
+// Returns the striker's handle, or none if it can't go there.
+pub fn place_striker(edit setup: Setup, point: Vec2) -> Handle? {
+  claim if result is none { identical(setup, old setup) } else { setup.is_playable() }
+
+  proposed = moved(setup, :striker, snapped(setup, :striker, point))
+  if adopt(edit setup, proposed) { Handle.striker } else { none }
 }
 
 // Removes the topmost post or pocket at a point.

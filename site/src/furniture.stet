@@ -2,11 +2,10 @@
 import gpu
 import graphics as g
 import shading { Camera2d, Quad, Rgb, Rgba, Vec2, exp, rgb, rgba, saturate, smoothstep, vec2 }
-import ./course { Course }
 import ./disc { Disc }
 import ./framing { Framing, shown }
-import ./outline { Outline }
 import ./polygon
+import ./setup { Setup }
 
 pub const floor = rgb(0.0027, 0.003, 0.0056)
 const cloth = rgb(0.002, 0.0055, 0.016)
@@ -20,19 +19,15 @@ const toward_lamp = vec2(-0.5, -0.866)
 // only done when the table changes.
 pub type Furniture { distances: g.Texture, posts: gpu.Buffer<Disc>, pockets: gpu.Buffer<Disc> }
 
-pub fn Furniture.new(outline: Outline, course: Course) -> Furniture {
-  ring = gpu.Buffer.of(outline.points())
+pub fn Furniture.new(setup: Setup) -> Furniture {
+  ring = gpu.Buffer.of(setup.outline.points())
   distances = g.create_writable_texture(480, 352)
   distances.fill((x, y) => {
     point = (vec2(F32(x) + 0.5, F32(y) + 0.5) / vec2(480, 352) - 0.5) * shown
     rgba(polygon.signed_distance(ring.items(), point), 0, 0, 1)
   })
 
-  Furniture {
-    distances,
-    posts: gpu.Buffer.of(course.posts),
-    pockets: gpu.Buffer.of(course.pockets),
-  }
+  Furniture { distances, posts: gpu.Buffer.of(setup.posts), pockets: gpu.Buffer.of(setup.pockets) }
 }
 
 pub fn Furniture.distance_at(self, point: Vec2) -> F32 {

@@ -28,6 +28,17 @@ fn pixel_of(tab: BrowserTab, x: F64, y: F64) -> (F64, F64) {
   (box.width / 2 + x * scale, box.height / 2 + y * scale)
 }
 
+pub fn point_at(tab: BrowserTab, x: F64, y: F64) {
+  (left, top) = pixel_of(tab, x, y)
+  tab.point_at(css(".stage"), left, top)
+}
+
+pub fn press_at(tab: BrowserTab, x: F64, y: F64) {
+  point_at(tab, x, y)
+  tab.pointer_down()
+  tab.pointer_up()
+}
+
 pub fn table_color(tab: BrowserTab, x: F64, y: F64) -> TestColor {
   (left, top) = pixel_of(tab, x, y)
   tab.color_at(css("#table"), left, top)

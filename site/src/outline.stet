@@ -86,6 +86,9 @@ pub fn Outline.foci(self) -> List<Vec2> {
   [vec2(-offset, 0), vec2(offset, 0)]
 }
 
+// The name of a cushion, on its handle and on the bounce map.
+pub fn letter(index: Size) -> Text { "{Char(u8(65 + index))}" }
+
 // How far the points reach from the origin along each axis.
 pub fn extent(points: [Vec2]) -> Vec2 {
   var reach = Vec2.zero()

@@ -45,7 +45,10 @@ task play {
     last_frame = now
     if replace(edit strikes, session.strikes) != session.strikes { world = new_world() }
 
-    world.advance(if session.is_paused { 0 } else { to_ticks(seconds * session.pace) })
+    if session.is_dragging { world.show_preview(session.setup) }
+
+    is_still = session.is_paused or session.is_dragging
+    world.advance(if is_still { 0 } else { to_ticks(seconds * session.pace) })
     graphics.resize_to_display(canvas, most_pixels: 2_500_000)
     world.draw_table(canvas, session.trail_length)
     if now - last_count >= time_between_counts {

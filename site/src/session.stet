@@ -1,8 +1,19 @@
 // What the person has chosen. The play loop reads it at each frame.
+import extra/undo
 import ./scenes { Scene }
+import ./setup { Setup }
 
-pub var scene = Scene.oval
+const scene_setups: List<Setup> = Scene.all.map(scene => scene.setup())
+
 pub var setup = Scene.oval.setup()
+pub var history = undo.History<Setup>.new(max_steps: 200)
+
+// It's none once the person has made a table of their own.
+pub live scene = Scene.all.first_where(choice => scene_setups[Int(choice)] == @setup)
+
+// While something is being dragged, the shot waits, and this has the setup from before.
+var before_drag: Setup? = none
+pub live is_dragging = @before_drag is not none
 
 // The play loop strikes a new shot whenever this changes.
 pub var strikes = 0
@@ -24,9 +35,34 @@ pub fn strike() {
 }
 
 pub fn show(choice: Scene) {
-  (@scene, @setup) = (choice, choice.setup())
   (@pace_notch, @trail_notch) = (choice.pace_notch, choice.trail_notch)
+  change(choice.setup())
+}
+
+// Goes to another setup in one step, and strikes.
+pub fn change(take changed: Setup) {
+  drag(changed)
+  drop()
+}
+
+// Shows a setup without striking. However many calls there are before `drop`, they're one step.
+pub fn drag(take changed: Setup) {
+  if @before_drag is none { @before_drag = @setup }
+  @setup = changed
+}
+
+pub fn drop() {
+  before = @before_drag.take() else return
+  if before != @setup { @history.record(before) }
   strike()
+}
+
+pub fn go_back() {
+  if not @is_dragging and @history.undo(edit @setup) { strike() }
+}
+
+pub fn go_forward() {
+  if not @is_dragging and @history.redo(edit @setup) { strike() }
 }
 
 pub fn toggle_pause() { @is_paused = not @is_paused }

@@ -1,6 +1,6 @@
 // All that a person chooses: the table, what's on it, and where and how the shot is struck.
 import math { tau }
-import shading { Vec2, vec2 }
+import shading { Vec2, direction, vec2 }
 import ./course { Course }
 import ./disc { Disc }
 import ./outline { Outline }
@@ -27,6 +27,14 @@ pub data Setup {
 }
 
 pub fn Setup.course(self) -> Course { Course(@outline.cushions(), @posts, @pockets) }
+
+// The part of a setup that a shader needs to strike the balls.
+pub data Fan { from: Vec2, aim: F32, spread: F32 }
+
+pub fn Setup.fan(self) -> Fan { Fan { from: @striker, aim: @aim, spread: @spread } }
+
+// `tint` runs from 0 to 1 across the fan.
+pub fn Fan.heading(self, tint: F32) -> Vec2 { direction(@aim + (tint - 0.5) * @spread) }
 
 // Whether there's a proper table, with the striker out in the open on it.
 pub fn Setup.is_playable(self) -> Bool {

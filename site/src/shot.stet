@@ -1,11 +1,11 @@
 // The hundred thousand balls, which stay on the GPU.
 import gpu
-import shading { Vec2, direction }
+import shading { Vec2, exp }
 import ./ball { Ball }
 import ./course { Course }
 import ./setup { Setup }
 import ./tally { Place, shot_size }
-import ./timetable { Tick, last_tick }
+import ./timetable { Tick, last_tick, ticks_per_meter }
 
 // One ball in this many is a bead. It's drawn larger, so that the eye can follow it in the crowd.
 pub const bead_spacing = 625
@@ -27,11 +27,11 @@ pub type Shot {
   claim @members.size == shot_size
 
 pub fn Shot.strike(setup: Setup) -> Shot {
-  (course, from, aim, spread) = (setup.course(), setup.striker, setup.aim, setup.spread)
+  (course, fan) = (setup.course(), setup.fan())
   members = gpu.Buffer.filled_by(shot_size, k => {
     tint = F32(k) / shot_size
-    ball = Ball.strike(course, from, direction(aim + (tint - 0.5) * spread))
-    still = Stretch { start: from, end: from }
+    ball = Ball.strike(course, fan.from, fan.heading(tint))
+    still = Stretch { start: fan.from, end: fan.from }
     Member { ball, tint, approach: still, rebound: still }
   })
 
@@ -50,6 +50,12 @@ fn Member.roll(edit self, course: Course, before: Tick, now: Tick) {
   @ball.roll(course, now)
   end = @ball.position(now)
   @rebound = Stretch { start: if @ball.leg == leg { end } else { @ball.from }, end }
+}
+
+// How much is left after the last step of something that fades to about a third over this many
+// meters. Nothing is left of an earlier shot.
+pub fn Shot.fade_over(self, meters: F32) -> F32 {
+  if @before == 0 { 0 } else { exp(F32(@before - @now) / ticks_per_meter / meters) }
 }
 
 // Where each ball is at this moment, for the page to read back and count.

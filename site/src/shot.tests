@@ -1,4 +1,4 @@
-import shading { vec2 }
+import shading { direction, vec2 }
 import ./scenes { Scene }
 
 test "all hundred thousand balls meet at the oval's other focus" {

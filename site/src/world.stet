@@ -1,56 +1,38 @@
 // All that's kept on the GPU, and the order in which it's drawn.
 import browser
 import graphics as g
-import shading { black, exp, transparent }
+import shading { black, transparent }
+import ./film
 import ./framing { Framing }
 import ./furniture { Furniture }
 import ./light
+import ./preview { Preview }
 import ./setup { Setup }
 import ./shot { Shot }
 import ./swarm
-import ./timetable { to_meters }
 
 const trails_key = 0
 const with_mipmaps = g.Sampler { repeats: false, srgb: false }
 
-pub type World { pub readonly shot: Shot, furniture: Furniture }
+// While there's a preview, it's drawn in place of the shot.
+pub type World { pub readonly shot: Shot, furniture: Furniture, preview: Preview? = none }
 
 pub fn World.new(setup: Setup) -> World {
-  shot = Shot.strike(setup)
-  World { furniture: Furniture(setup.outline, shot.course), shot }
+  World { shot: Shot.strike(setup), furniture: Furniture(setup) }
 }
 
 pub fn World.advance(edit self, ticks: u32) { @shot.advance(ticks) }
 
+pub fn World.show_preview(edit self, setup: Setup) {
+  if @preview?.setup == setup { return }
+  (@preview, @furniture) = (Preview(setup), Furniture(setup))
+}
+
 // A trail fades to about a third over `trail_length` meters.
 pub fn World.draw_table(self, canvas: HTMLCanvasElement, trail_length: F32) {
   var frame = g.Frame.new(canvas)
-  (width, height) = (frame.width, frame.height)
-  view = Framing(F64(width), F64(height))
-  kept = if @shot.before == 0 {
-    0
-  } else {
-    exp(-to_meters(u32(@shot.now - @shot.before)) / trail_length)
-  }
-
-  trails = frame.render_to_persistent_texture(trails_key, width, height, (edit pass, before) => {
-    pass.camera = view.camera
-    pass.fill(pixel => pixel.sample(before, pixel.uv).rgb() * kept)
-    swarm.draw_trails(edit pass, @shot, view, 1 / trail_length.sqrt())
-  })
-
-  balls = frame.render_to_texture(
-    width,
-    height,
-    transparent,
-    sampler: with_mipmaps,
-    (edit pass) => {
-      pass.camera = view.camera
-      pass.fill(pixel => pixel.sample(trails, pixel.uv).rgb())
-      swarm.draw_balls(edit pass, @shot, view)
-    },
-  )
-
+  view = Framing(F64(frame.width), F64(frame.height))
+  balls = @gather_light(edit frame, view, trail_length)
   glow = light.glow_of(edit frame, balls)
   furniture = @furniture
   frame.render_to_screen(black, (edit pass) => {
@@ -60,5 +42,32 @@ pub fn World.draw_table(self, canvas: HTMLCanvasElement, trail_length: F32) {
         + light.develop((balls.sample(pixel.uv) + glow.sample(pixel.uv)).rgb())
     )
     furniture.draw_discs(edit pass, view)
+  })
+}
+
+fn World.gather_light(self, edit frame: g.Frame, view: Framing, trail_length: F32) -> g.Texture {
+  (width, height) = (frame.width, frame.height)
+  if @preview is some(preview) {
+    return frame.render_to_texture(
+      width,
+      height,
+      transparent,
+      sampler: with_mipmaps,
+      (edit pass) => {
+        pass.camera = view.camera
+        preview.draw_rays(edit pass, view)
+      },
+    )
+  }
+
+  trails = film.expose(edit frame, trails_key, @shot.fade_over(trail_length), (edit pass) => {
+    pass.camera = view.camera
+    swarm.draw_trails(edit pass, @shot, view, trail_length.pow(-0.8))
+  })
+
+  frame.render_to_texture(width, height, transparent, sampler: with_mipmaps, (edit pass) => {
+    pass.camera = view.camera
+    pass.fill(pixel => trails.load(pixel.column(), pixel.row()).rgb())
+    swarm.draw_balls(edit pass, @shot, view)
   })
 }

@@ -1,0 +1,175 @@
+// The picture of the table, with the handles that lie over it and the tools that act on it.
+import browser
+import shading { Vec2, vec2 }
+import ./editing { Handle, Kind }
+import ./framing { Framing }
+import ./outline
+import ./play
+import ./session
+
+// How far an arrow key moves a handle, in meters.
+const nudge: F32 = 0.02
+
+table Tool | title: Str   | advice: Str? {
+  move     | "Move"       | none
+  post     | "Add post"   | "Press on the cloth to stand a post there. The dot on its edge sets its size."
+  pocket   | "Cut pocket" | "Press on the cloth or a cushion to cut a pocket there."
+  erase    | "Erase"      | "Press on a post or a pocket to take it away."
+}
+
+// `offset` leads from the pointer to the handle, so that a handle doesn't jump as it's picked up.
+data Grip { handle: Handle, offset: Vec2, pointer: Int }
+
+var tool = Tool.move
+var pressed_handle: Handle? = none
+var grip: Grip? = none
+
+pub live advice = @tool.advice
+
+fn point_of(event: PointerEvent) -> Vec2 {
+  Framing(event.width, event.height).point_at(event.x, event.y)
+}
+
+fn press(event: PointerEvent) {
+  handle = @pressed_handle.take()
+  if event.button != 0 or @grip is not none { return }
+
+  point = point_of(event)
+  if handle is some(held) {
+    @grip = Grip {
+      handle: held,
+      offset: editing.position(session.setup, held) - point,
+      pointer: event.id,
+    }
+
+    session.drag(session.setup)
+  } else if use_tool(point) is some(placed) {
+    @grip = Grip { handle: placed, offset: Vec2.zero(), pointer: event.id }
+  }
+}
+
+// Returns what the pointer now holds.
+fn use_tool(point: Vec2) -> Handle? {
+  var setup = session.setup
+  handle = match @tool {
+    :move => editing.place_striker(edit setup, point)
+    :post => editing.add(edit setup, :post, point)
+    :pocket => editing.add(edit setup, :pocket, point)
+    :erase => {
+      editing.erase(edit setup, point)
+      if setup != session.setup { session.change(setup) }
+      return none
+    }
+  }
+
+  if handle is not none { session.drag(setup) }
+  handle
+}
+
+fn follow(event: PointerEvent) {
+  Grip { handle, offset, pointer } = @grip else return
+  if pointer != event.id or not editing.handles(session.setup).has(handle) { return }
+
+  var setup = session.setup
+  editing.drag(edit setup, handle, editing.snapped(session.setup, handle, point_of(event) + offset))
+  session.drag(setup)
+}
+
+fn release(event: PointerEvent) {
+  if @grip?.pointer != event.id { return }
+  @grip = none
+  session.drop()
+}
+
+fn press_key(handle: Handle, event: KeyEvent) {
+  var setup = session.setup
+  from = editing.position(setup, handle)
+  match event.key {
+    "ArrowLeft" => editing.drag(edit setup, handle, from - vec2(nudge, 0))
+    "ArrowRight" => editing.drag(edit setup, handle, from + vec2(nudge, 0))
+    "ArrowUp" => editing.drag(edit setup, handle, from - vec2(0, nudge))
+    "ArrowDown" => editing.drag(edit setup, handle, from + vec2(0, nudge))
+    "Delete" | "Backspace" => editing.remove(edit setup, handle)
+    else => return
+  }
+
+  event.prevent_default()
+  session.change(setup)
+}
+
+pub view Stage() {
+  <div
+    class="stage"
+    class.erasing={@tool == :erase}
+    on.pointerdown={press(event)}
+    on.pointermove={follow(event)}
+    on.pointerup={release(event)}
+    on.pointercancel={release(event)}
+  >
+    <canvas
+      id="table"
+      role="img"
+      aria-label="A billiard table, with a hundred thousand balls and their trails"
+      on.mount={play.use_table_canvas(element)}
+    ></canvas>
+    if play.has_gpu == false {
+      <p class="no-gpu" role="alert">
+        "This page needs WebGPU, and this browser doesn't offer it."
+      </p>
+    } else {
+      <Handles/>
+    }
+  </div>
+}
+
+view Handles() {
+  <div class="handles">
+    for k, focus in session.setup.outline.foci() key k {
+      at = framing.fraction_of(focus) * 100
+      <span class="focus" role="img" aria-label="Focus" style.left="{at.x}%" style.top="{at.y}%">
+        "+"
+      </span>
+    }
+    for k, handle in editing.handles(session.setup) key k {
+      at = framing.fraction_of(editing.position(session.setup, handle)) * 100
+      <button
+        class="plain handle {class_of(handle)}"
+        aria-label={name_of(handle)}
+        style.left="{at.x}%"
+        style.top="{at.y}%"
+        on.pointerdown={@pressed_handle = handle}
+        on.keydown={press_key(handle, event)}
+      >
+        if handle is :cushion(index) { {outline.letter(index)} }
+      </button>
+    }
+  </div>
+}
+
+table class_of(handle: Handle) -> Literal {
+  :striker      => "striker"
+  :aim          => "aim"
+  :cushion(_)   => "cushion"
+  :corner(_)    => "corner"
+  :center(_, _) => "center"
+  :edge(_, _)   => "edge"
+}
+
+fn name_of(handle: Handle) -> Text {
+  match handle {
+    :striker => "Striking point"
+    :aim => "Aim"
+    :cushion(index) => "Cushion {outline.letter(index)}"
+    :corner(index) => "Corner after {outline.letter(index)}"
+    :center(kind, index) => "Center of {kind.name} {index + 1}"
+    :edge(kind, index) => "Edge of {kind.name} {index + 1}"
+  }
+}
+
+pub view Tools() {
+  <div class="segmented" role="group" aria-label="Tool">
+    for choice in Tool.all {
+      <button aria-pressed={@tool == choice} on.click={@tool = choice}>{choice.title}</button>
+    }
+  </div>
+}
