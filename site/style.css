@@ -6,7 +6,7 @@ html, body { margin: 0; height: 100%; background: #090a11; color: var(--ink); }
 
 main {
   display: grid;
-  grid-template: "header aside" auto "stage aside" minmax(0, 1fr) "footer aside" auto / minmax(0, 1fr) clamp(20rem, 29vw, 34rem);
+  grid-template: "header aside" auto "stage aside" minmax(0, 1fr) "footer aside" auto / minmax(0, 1fr) clamp(20rem, 33vw, 40rem);
   height: 100dvh;
 }
 
@@ -48,6 +48,14 @@ main > footer { grid-area: footer; display: grid; gap: 0.6rem; padding: 0 1.25re
 aside { grid-area: aside; overflow-y: auto; background: #0d0f1a; border-left: 1px solid var(--rule); }
 aside section { display: grid; gap: 0.55rem; padding: 0.9rem 1.1rem; border-bottom: 1px solid var(--rule); }
 aside section:last-child { border: 0; }
+h2 { margin: 0; font: 400 1.1rem/1.2 Georgia, "Iowan Old Style", serif; letter-spacing: 0; }
+h2 small { margin-left: 0.5rem; color: var(--faint); font-size: 0.85rem; font-style: italic; }
+
+.map { display: grid; grid-template: "angles plot" auto ". rim" auto / auto minmax(0, 1fr); gap: 0.25rem 0.35rem; font-size: 0.7rem; line-height: 1; color: var(--faint); user-select: none; -webkit-user-select: none; }
+.angles { grid-area: angles; display: flex; flex-direction: column; justify-content: space-between; margin-block: -0.5em; text-align: right; }
+.plot { grid-area: plot; position: relative; aspect-ratio: 4 / 3; touch-action: none; cursor: crosshair; }
+.rim { grid-area: rim; display: flex; color: var(--brass); font-weight: 600; }
+.rim span { overflow: hidden; text-align: center; }
 
 .counts { display: grid; grid-template-columns: repeat(3, 1fr); margin: 0; }
 .counts div { display: block; }

@@ -1,5 +1,6 @@
 // The page: the table with its tools, and a panel beside it.
 import icons { Icon }
+import ./bounce_map
 import ./panel
 import ./scenes { Scene }
 import ./session
@@ -19,6 +20,7 @@ view Page() {
       <div class="toolbar"><Transport/><stage.Tools/><History/></div>
     </footer>
     <aside>
+      <section><bounce_map.BounceMap/></section>
       <section><panel.Counts/></section>
       <section><panel.Sliders/></section>
     </aside>

@@ -1,7 +1,7 @@
 import test_tabs { css, open_tab, wait }
 import ./onlooker {
-  brightness, counts, number_in, frame, is_bare_cloth, is_wood, light_near, open_page, point_at,
-  press_at, table_color, watch,
+  brightness, counts, number_in, frame, is_bare_cloth, is_wood, light_near, map_light, open_page,
+  point_at, press_at, table_color, watch,
 }
 
 with test_tabs
@@ -153,4 +153,25 @@ test "the arrow keys move a handle, and Delete removes a post" {
   expect is_wood(table_color(tab, 0.42, 0)) and is_bare_cloth(table_color(tab, -0.3, 0))
   tab.press_in("Center of post 1", "delete")
   expect not tab.is_visible("Center of post 1")
+}
+
+// The striker is 0.37 m from the left and the bottom of a square that's 2.2 m on a side, and the
+// rim is 8.8 m of cushions and then 2.262 m of post. So a ball that's struck down and to the right,
+// at 30° from straight down, meets cushion C 1.616 m along it, and leaves against the way that the
+// rim runs.
+test "the map plots a bounce by its place on the rim and its angle" {
+  set_time_limit(180s)
+  tab = open_page()
+  tab.click("Post")
+  expect tab.texts(css(".rim span")) == ["A", "B", "C", "D", "1"]
+  rim = (4.4 + 1.616) / 11.062
+  watch(tab, 1)
+  expect map_light(tab, rim, -30) < 45
+  watch(tab, 1)
+  expect map_light(tab, rim, -30) > 150 and map_light(tab, rim, 30) < 45
+
+  // By now that ball has bounced again, and its first bounce is still on the map.
+  wait(3s)
+  watch(tab, 1)
+  expect map_light(tab, rim, -30) > 55
 }

@@ -64,3 +64,15 @@ pub fn counts(tab: BrowserTab) -> List<Text> { tab.texts(css(".counts dd")) }
 pub fn number_in(text: Str) -> Int {
   text.replace(",", "").to_int() else panic("it isn't a number")
 }
+
+// `rim` runs from 0 to 1 along the rim, and `angle` is in degrees.
+fn map_pixel(tab: BrowserTab, rim: F64, angle: F64) -> (F64, F64) {
+  box = tab.bounding_box(css("#map"))
+  (box.width * rim, box.height * (0.5 - angle / 180))
+}
+
+// The brightest that the map is within a pixel above or below a place.
+pub fn map_light(tab: BrowserTab, rim: F64, angle: F64) -> Int {
+  (left, top) = map_pixel(tab, rim, angle)
+  [-1.0, 0.0, 1.0].map(dy => brightness(tab.color_at(css("#map"), left, top + dy))).max() else 0
+}

@@ -13,12 +13,15 @@ const time_between_counts = 200.0
 
 pub var has_gpu: Bool? = none
 var table_canvas: HTMLCanvasElement? = none
+var map_canvas: HTMLCanvasElement? = none
 
 // The latest count of the balls, and the clock when it was taken.
 pub var tally = Tally()
 pub var counted_at: Tick = 0
 
 pub fn use_table_canvas(canvas: HTMLCanvasElement) { @table_canvas = canvas }
+
+pub fn use_map_canvas(canvas: HTMLCanvasElement) { @map_canvas = canvas }
 
 // A browser may take its GPU away, as after a long sleep, and then have none for a while.
 task find_gpu {
@@ -35,7 +38,7 @@ task find_gpu {
 }
 
 task play {
-  run while @has_gpu == true and @table_canvas is some(canvas)
+  run while @has_gpu == true and @table_canvas is some(canvas) and @map_canvas is some(map)
 
   var world = new_world(), strikes = session.strikes
   var last_frame = await Window.next_frame(), last_count = 0.0
@@ -51,6 +54,8 @@ task play {
     world.advance(if is_still { 0 } else { to_ticks(seconds * session.pace) })
     graphics.resize_to_display(canvas, most_pixels: 2_500_000)
     world.draw_table(canvas, session.trail_length)
+    graphics.resize_to_display(map)
+    world.draw_map(map)
     if now - last_count >= time_between_counts {
       last_count = now
       count(world.shot.places(), world.shot.now)

@@ -3,8 +3,10 @@
 import gpu
 import graphics as g
 import ./ball { Ball }
+import ./course { Course }
 import ./framing { Framing }
 import ./light
+import ./plot
 import ./setup { Setup }
 import ./shapes
 
@@ -15,7 +17,11 @@ const leg_count = ray_count * legs_per_ray
 // `fade` is 1 on a ray's first leg, and less on each one after.
 data RayLeg { ball: Ball, tint: F32, fade: F32 }
 
-pub type Preview { pub readonly setup: Setup, legs: gpu.Buffer<RayLeg> }
+pub type Preview {
+  pub readonly setup: Setup,
+  pub readonly course: Course,
+  legs: gpu.Buffer<RayLeg>,
+}
 
 pub fn Preview.new(setup: Setup) -> Preview {
   (course, fan) = (setup.course(), setup.fan())
@@ -26,7 +32,7 @@ pub fn Preview.new(setup: Setup) -> Preview {
     RayLeg { ball, tint, fade: if ball.is_rolling() { F32(0.7).pow(F32(bounces)) } else { 0 } }
   })
 
-  Preview { setup, legs }
+  Preview { setup, course, legs }
 }
 
 pub fn Preview.draw_rays(self, edit pass: g.RenderPass, view: Framing) {
@@ -35,5 +41,13 @@ pub fn Preview.draw_rays(self, edit pass: g.RenderPass, view: Framing) {
     RayLeg { ball, tint, fade } = legs.items()[k]
     color = light.color_of(tint) * (fade * 0.0003 / view.pixel)
     shapes.Line { start: ball.from, end: ball.target(), color }
+  })
+}
+
+pub fn Preview.draw_bounces(self, edit pass: g.RenderPass) {
+  legs = @legs
+  shapes.draw_dots(edit pass, leg_count, 0.006, k => {
+    RayLeg { ball, tint, fade } = legs.items()[k]
+    shapes.Dot { at: plot.spot(try ball.mark), color: light.color_of(tint) * (fade * 1.5) }
   })
 }

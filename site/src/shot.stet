@@ -15,7 +15,13 @@ pub data Stretch { start: Vec2, end: Vec2 }
 
 // `tint` runs from 0 to 1 across the fan that the balls were struck in. In the last step, the ball
 // rolled along `approach`, and if it then bounced, along `rebound`.
-pub data Member { ball: Ball, tint: F32, approach: Stretch, rebound: Stretch }
+pub data Member {
+  ball: Ball,
+  tint: F32,
+  approach: Stretch,
+  rebound: Stretch,
+  has_bounced: Bool = false,
+}
 
 // The last step took the clock from `before` to `now`.
 pub type Shot {
@@ -49,7 +55,8 @@ fn Member.roll(edit self, course: Course, before: Tick, now: Tick) {
   @approach = Stretch { start: @ball.position(before), end: @ball.position(now) }
   @ball.roll(course, now)
   end = @ball.position(now)
-  @rebound = Stretch { start: if @ball.leg == leg { end } else { @ball.from }, end }
+  @has_bounced = @ball.leg != leg
+  @rebound = Stretch { start: if @has_bounced { @ball.from } else { end }, end }
 }
 
 // How much is left after the last step of something that fades to about a third over this many

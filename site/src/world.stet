@@ -6,12 +6,14 @@ import ./film
 import ./framing { Framing }
 import ./furniture { Furniture }
 import ./light
+import ./plot
 import ./preview { Preview }
 import ./setup { Setup }
 import ./shot { Shot }
 import ./swarm
 
 const trails_key = 0
+const bounces_key = 1
 const with_mipmaps = g.Sampler { repeats: false, srgb: false }
 
 // While there's a preview, it's drawn in place of the shot.
@@ -69,5 +71,39 @@ fn World.gather_light(self, edit frame: g.Frame, view: Framing, trail_length: F3
     pass.camera = view.camera
     pass.fill(pixel => trails.load(pixel.column(), pixel.row()).rgb())
     swarm.draw_balls(edit pass, @shot, view)
+  })
+}
+
+pub fn World.draw_map(self, canvas: HTMLCanvasElement) {
+  var frame = g.Frame.new(canvas)
+  pixel_size = 1 / F32(frame.height)
+  bounces = @gather_bounces(edit frame, pixel_size)
+  course = @preview?.course else @shot.course
+  frame.render_to_screen(
+    black,
+    (edit pass) => pass.fill(
+      pixel => plot.paper_at(course, pixel.uv, pixel_size)
+        + light.develop(bounces.sample(pixel.uv).rgb())
+    ),
+  )
+}
+
+fn World.gather_bounces(self, edit frame: g.Frame, pixel_size: F32) -> g.Texture {
+  if @preview is some(preview) {
+    return frame.render_to_texture(frame.width, frame.height, transparent, (edit pass) => {
+      pass.camera = plot.camera
+      preview.draw_bounces(edit pass)
+    })
+  }
+
+  earlier = film.expose(edit frame, bounces_key, @shot.fade_over(plot.memory), (edit pass) => {
+    pass.camera = plot.camera
+    plot.draw_new_bounces(edit pass, @shot, pixel_size)
+  })
+
+  frame.render_to_texture(frame.width, frame.height, transparent, (edit pass) => {
+    pass.camera = plot.camera
+    pass.fill(pixel => earlier.load(pixel.column(), pixel.row()).rgb())
+    plot.draw_latest_bounces(edit pass, @shot, pixel_size)
   })
 }
