@@ -57,6 +57,10 @@ h2 small { margin-left: 0.5rem; color: var(--faint); font-size: 0.85rem; font-st
 .rim { grid-area: rim; display: flex; color: var(--brass); font-weight: 600; }
 .rim span { overflow: hidden; text-align: center; }
 
+.note { display: flex; align-items: center; justify-content: space-between; gap: 0.5rem; min-height: 2rem; }
+.note p { margin: 0; color: var(--faint); font-variant-numeric: tabular-nums; }
+#lit { color: var(--brass); }
+
 .counts { display: grid; grid-template-columns: repeat(3, 1fr); margin: 0; }
 .counts div { display: block; }
 .counts dt { color: var(--faint); font-size: 0.8rem; font-weight: 400; }

@@ -1,7 +1,7 @@
 import test_tabs { css, open_tab, wait }
 import ./onlooker {
   brightness, counts, number_in, frame, is_bare_cloth, is_wood, light_near, map_light, open_page,
-  point_at, press_at, table_color, watch,
+  point_at, point_at_map, press_at, table_color, watch,
 }
 
 with test_tabs
@@ -174,4 +174,30 @@ test "the map plots a bounce by its place on the rim and its angle" {
   wait(3s)
   watch(tab, 1)
   expect map_light(tab, rim, -30) > 55
+}
+
+test "brushing the map lights the balls that bounced there, and dims the rest" {
+  set_time_limit(180s)
+  tab = open_page()
+  tab.click("Circle")
+  press_at(tab, 0, 0)
+  wait(1500ms)
+  tab.click("Pause")
+
+  // Every ball has bounced straight back, and is 0.74 m from the middle. The stroke is under
+  // cushion C, which is at the top, and with the brush's own width it covers 11% of the rim.
+  point_at_map(tab, 0.2875, 0)
+  tab.pointer_down()
+  point_at_map(tab, 0.3375, 0)
+  tab.pointer_up()
+  wait(frame)
+  watch(tab, 1)
+  lit = number_in(tab.texts(css("#lit"))[0].replace(" lit on the table", ""))
+  expect 10_800 < lit < 11_200
+  expect light_near(tab, 0, -0.74) > 235 and light_near(tab, 0, 0.74) < 190
+  expect map_light(tab, 0.3125, 7.2) > 120
+
+  tab.click("Clear the brush")
+  watch(tab, 1)
+  expect light_near(tab, 0, 0.74) > 220 and map_light(tab, 0.3125, 7.2) < 45
 }

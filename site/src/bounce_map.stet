@@ -1,8 +1,30 @@
 // The bounce map, with the labels along its axes.
 import browser
+import shading { Vec2, vec2 }
+import ./brush
+import ./keys
 import ./outline
 import ./play
 import ./session
+
+// The id of the pointer that's brushing.
+var painter: Int? = none
+
+fn point_of(event: PointerEvent) -> Vec2 {
+  vec2(F32(event.x / max(event.width, 1)), F32(event.y / max(event.height, 1)))
+}
+
+fn press(event: PointerEvent) {
+  if event.button != 0 { return }
+  @painter = event.id
+  brush.begin(point_of(event))
+}
+
+fn press_key(event: KeyEvent) {
+  way = keys.arrow(event.key) else return
+  event.prevent_default()
+  brush.nudge(way * 0.025)
+}
 
 pub view BounceMap() {
   <h2>"Every bounce" <small>"where it happens, and at what angle"</small></h2>
@@ -10,15 +32,31 @@ pub view BounceMap() {
     <div class="angles" aria-hidden="true">
       for label in ["90°", "45°", "0°", "−45°", "−90°"] { <span>{label}</span> }
     </div>
-    <div class="plot">
+    <div
+      class="plot"
+      on.pointerdown={press(event)}
+      on.pointermove={if @painter == event.id { brush.extend(point_of(event)) }}
+      on.pointerup={@painter = none}
+      on.pointercancel={@painter = none}
+      on.keydown={press_key(event)}
+    >
       <canvas
         id="map"
+        tabindex="0"
         role="img"
         aria-label="A map of the bounces, by their place along the cushions and their angle"
         on.mount={play.use_map_canvas(element)}
       ></canvas>
     </div>
     <Rim/>
+  </div>
+  <div class="note">
+    if brush.stroke.is_empty() {
+      <p>"Brush the map to light up the balls that bounce there."</p>
+    } else {
+      <p id="lit">"{play.lit_count.with_commas()} lit on the table"</p>
+      <button class="ghost small" on.click={brush.clear()}>"Clear the brush"</button>
+    }
   </div>
 }
 

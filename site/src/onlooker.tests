@@ -76,3 +76,8 @@ pub fn map_light(tab: BrowserTab, rim: F64, angle: F64) -> Int {
   (left, top) = map_pixel(tab, rim, angle)
   [-1.0, 0.0, 1.0].map(dy => brightness(tab.color_at(css("#map"), left, top + dy))).max() else 0
 }
+
+pub fn point_at_map(tab: BrowserTab, rim: F64, angle: F64) {
+  (left, top) = map_pixel(tab, rim, angle)
+  tab.point_at(css("#map"), left, top)
+}

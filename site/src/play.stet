@@ -2,6 +2,7 @@
 import browser
 import gpu
 import graphics
+import ./brush
 import ./session
 import ./tally { Place, Tally }
 import ./timetable { Tick, to_ticks }
@@ -17,6 +18,7 @@ var map_canvas: HTMLCanvasElement? = none
 
 // The latest count of the balls, and the clock when it was taken.
 pub var tally = Tally()
+pub var lit_count = 0
 pub var counted_at: Tick = 0
 
 pub fn use_table_canvas(canvas: HTMLCanvasElement) { @table_canvas = canvas }
@@ -52,25 +54,26 @@ task play {
 
     is_still = session.is_paused or session.is_dragging
     world.advance(if is_still { 0 } else { to_ticks(seconds * session.pace) })
+    world.brush(brush.stroke, @lit_count)
     graphics.resize_to_display(canvas, most_pixels: 2_500_000)
     world.draw_table(canvas, session.trail_length)
     graphics.resize_to_display(map)
     world.draw_map(map)
     if now - last_count >= time_between_counts {
       last_count = now
-      count(world.shot.places(), world.shot.now)
+      count(world.shot.places(), world.shot.lit_count(), world.shot.now)
     }
   }
 }
 
 fn new_world() -> World {
   count.stop()
-  (@tally, @counted_at) = (Tally(), 0)
+  (@tally, @lit_count, @counted_at) = (Tally(), 0, 0)
   World(session.setup)
 }
 
-action count(take places: gpu.Buffer<Place>, now: Tick) {
+action count(take places: gpu.Buffer<Place>, take lit: gpu.Value<u32>, now: Tick) {
   skip if running
 
-  (@tally, @counted_at) = (Tally.of(await places.read()), now)
+  (@tally, @lit_count, @counted_at) = (Tally.of(await places.read()), await lit.read(), now)
 }

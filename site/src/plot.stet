@@ -1,16 +1,16 @@
 // The picture of the bounce map. Across it is where on the rim a bounce happened, and up it is the
 // angle at which the ball left.
 import graphics as g
-import shading { Camera2d, Rgb, Vec2, rgb, smoothstep, vec2 }
+import shading { Camera2d, Rgb, Vec2, rgb, smoothstep }
 import ./course { Course }
 import ./light
+import ./palette { Palette }
+import ./patch { map_size }
 import ./shapes { Dot }
 import ./shot { Shot, bead_count, bead_spacing }
 import ./tally { shot_size }
 
-// The map is 1 high and this much wide, here and in style.css.
-pub const aspect: F32 = 4.0 / 3.0
-pub const camera = Camera2d { top_left: Vec2.zero(), size: vec2(aspect, 1) }
+pub const camera = Camera2d { top_left: Vec2.zero(), size: map_size }
 
 // A bounce fades to about a third while the balls roll this many meters.
 pub const memory: F32 = 120
@@ -19,7 +19,7 @@ const paper = rgb(0.002, 0.0035, 0.01)
 const ruling = rgb(0.012, 0.016, 0.034)
 
 // The place on the map for a ball's mark.
-pub fn spot(mark: Vec2) -> Vec2 { mark * vec2(aspect, 1) }
+pub fn spot(mark: Vec2) -> Vec2 { mark * map_size }
 
 // Adds the bounces of the last step. `pixel` is a pixel's share of the map's height.
 pub fn draw_new_bounces(edit pass: g.RenderPass, shot: Shot, pixel: F32) {
@@ -41,15 +41,12 @@ pub fn draw_new_bounces(edit pass: g.RenderPass, shot: Shot, pixel: F32) {
 }
 
 // The latest bounce of each ball that's still rolling.
-pub fn draw_latest_bounces(edit pass: g.RenderPass, shot: Shot, pixel: F32) {
+pub fn draw_latest_bounces(edit pass: g.RenderPass, shot: Shot, palette: Palette, pixel: F32) {
   members = shot.members
   shapes.draw_specks(edit pass, shot_size, k => {
     member = members.items()[k]
     if not member.ball.is_rolling() { return none }
-    Dot {
-      at: spot(try member.ball.mark),
-      color: light.color_of(member.tint) * (8e-7 / pixel.powi(2)),
-    }
+    Dot { at: spot(try member.ball.mark), color: palette.color_of(member) * (8e-7 / pixel.powi(2)) }
   })
 }
 
@@ -57,7 +54,7 @@ pub fn draw_latest_bounces(edit pass: g.RenderPass, shot: Shot, pixel: F32) {
 pub fn paper_at(course: Course, uv: Vec2, pixel: F32) -> Rgb {
   var nearest = (uv.y - (uv.y * 4).round() / 4).abs()
   for mark in course.rim_marks {
-    nearest = min(nearest, (uv.x - mark / course.rim_length()).abs() * aspect)
+    nearest = min(nearest, (uv.x - mark / course.rim_length()).abs() * map_size.x)
   }
 
   paper + ruling * smoothstep(pixel, 0, nearest)

@@ -3,6 +3,7 @@ import gpu
 import shading { Vec2, exp }
 import ./ball { Ball }
 import ./course { Course }
+import ./patch { Patch }
 import ./setup { Setup }
 import ./tally { Place, shot_size }
 import ./timetable { Tick, last_tick, ticks_per_meter }
@@ -21,6 +22,7 @@ pub data Member {
   approach: Stretch,
   rebound: Stretch,
   has_bounced: Bool = false,
+  is_lit: Bool = false,
 }
 
 // The last step took the clock from `before` to `now`.
@@ -59,6 +61,17 @@ fn Member.roll(edit self, course: Course, before: Tick, now: Tick) {
   @rebound = Stretch { start: if @has_bounced { @ball.from } else { end }, end }
 }
 
+// Lights each rolling ball whose latest bounce is in the patch. It then stays lit.
+pub fn Shot.light_up(edit self, patch: Patch) {
+  @members.each((_, edit member) => {
+    if member.ball.is_rolling() and member.ball.mark is some(mark) and patch.covers(mark) {
+      member.is_lit = true
+    }
+  })
+}
+
+pub fn Shot.put_out_lights(edit self) { @members.each((_, edit member) => member.is_lit = false) }
+
 // How much is left after the last step of something that fades to about a third over this many
 // meters. Nothing is left of an earlier shot.
 pub fn Shot.fade_over(self, meters: F32) -> F32 {
@@ -69,4 +82,8 @@ pub fn Shot.fade_over(self, meters: F32) -> F32 {
 pub fn Shot.places(self) -> gpu.Buffer<Place> {
   members = @members
   gpu.Buffer.filled_by(shot_size, k => members.items()[k].ball.place)
+}
+
+pub fn Shot.lit_count(self) -> gpu.Value<u32> {
+  @members.count(member => member.is_lit and member.ball.is_rolling())
 }

@@ -20,3 +20,23 @@ test "a narrow shot fans out evenly on both sides of its aim" {
     expect (shot.members.items()[k].ball.heading - direction(angle)).length() < 0.00001
   }
 }
+
+// From the middle of a circle, a ball's place on the rim is the direction that it was struck in.
+test "the brush lights just the balls that bounced under it, and they stay lit" {
+  var shot = Shot.strike(Setup { ..Scene.circle.setup(), striker: Vec2.zero() })
+  patch = Patch([vec2(0.3125, 0.5)])
+  shot.light_up(patch)
+  expect not shot.members.items().any(member => member.is_lit)
+
+  // The patch is around the middle of cushion C, at the top, and is 6% as wide as the map.
+  shot.advance(1_200_000)
+  shot.light_up(patch)
+  lit = shot.members.items().filter(member => member.is_lit)
+  expect 5950 < lit.size < 6050 and lit.all(member => member.ball.from.y < -1.1)
+
+  shot.advance(2_300_000)
+  shot.light_up(patch)
+  expect 11_900 < shot.members.items().count(member => member.is_lit) < 12_100
+  shot.put_out_lights()
+  expect not shot.members.items().any(member => member.is_lit)
+}

@@ -1,8 +1,9 @@
 // The picture of the table, with the handles that lie over it and the tools that act on it.
 import browser
-import shading { Vec2, vec2 }
+import shading { Vec2 }
 import ./editing { Handle, Kind }
 import ./framing { Framing }
+import ./keys
 import ./outline
 import ./play
 import ./session
@@ -83,14 +84,13 @@ fn release(event: PointerEvent) {
 
 fn press_key(handle: Handle, event: KeyEvent) {
   var setup = session.setup
-  from = editing.position(setup, handle)
-  match event.key {
-    "ArrowLeft" => editing.drag(edit setup, handle, from - vec2(nudge, 0))
-    "ArrowRight" => editing.drag(edit setup, handle, from + vec2(nudge, 0))
-    "ArrowUp" => editing.drag(edit setup, handle, from - vec2(0, nudge))
-    "ArrowDown" => editing.drag(edit setup, handle, from + vec2(0, nudge))
-    "Delete" | "Backspace" => editing.remove(edit setup, handle)
-    else => return
+  if keys.arrow(event.key) is some(way) {
+    to = editing.position(setup, handle) + way * nudge
+    editing.drag(edit setup, handle, to)
+  } else if event.key is "Delete" | "Backspace" {
+    editing.remove(edit setup, handle)
+  } else {
+    return
   }
 
   event.prevent_default()

@@ -1,11 +1,13 @@
 // All that's kept on the GPU, and the order in which it's drawn.
 import browser
 import graphics as g
-import shading { black, transparent }
+import shading { Vec2, black, transparent }
 import ./film
 import ./framing { Framing }
 import ./furniture { Furniture }
 import ./light
+import ./palette { Palette }
+import ./patch { Patch }
 import ./plot
 import ./preview { Preview }
 import ./setup { Setup }
@@ -16,11 +18,19 @@ const trails_key = 0
 const bounces_key = 1
 const with_mipmaps = g.Sampler { repeats: false, srgb: false }
 
-// While there's a preview, it's drawn in place of the shot.
-pub type World { pub readonly shot: Shot, furniture: Furniture, preview: Preview? = none }
+// While there's a preview, it's drawn in place of the shot. `is_repainted` is true for the one
+// frame in which a new stroke of the brush changes the balls' colors.
+pub type World {
+  pub readonly shot: Shot,
+  furniture: Furniture,
+  patch: Patch,
+  palette: Palette = palette.plain,
+  is_repainted: Bool = false,
+  preview: Preview? = none,
+}
 
 pub fn World.new(setup: Setup) -> World {
-  World { shot: Shot.strike(setup), furniture: Furniture(setup) }
+  World { shot: Shot.strike(setup), furniture: Furniture(setup), patch: Patch([]) }
 }
 
 pub fn World.advance(edit self, ticks: u32) { @shot.advance(ticks) }
@@ -28,6 +38,16 @@ pub fn World.advance(edit self, ticks: u32) { @shot.advance(ticks) }
 pub fn World.show_preview(edit self, setup: Setup) {
   if @preview?.setup == setup { return }
   (@preview, @furniture) = (Preview(setup), Furniture(setup))
+}
+
+// Lights the balls that have bounced under the stroke. A stroke that doesn't go on from the last
+// one starts afresh.
+pub fn World.brush(edit self, stroke: [Vec2], lit_count: Int) {
+  @is_repainted = stroke.first() != @patch.stroke.first() or stroke.size < @patch.stroke.size
+  if @is_repainted { @shot.put_out_lights() }
+  if stroke != @patch.stroke { @patch = Patch(stroke) }
+  if not stroke.is_empty() { @shot.light_up(@patch) }
+  @palette = if stroke.is_empty() { palette.plain } else { palette.brushed(lit_count) }
 }
 
 // A trail fades to about a third over `trail_length` meters.
@@ -62,15 +82,16 @@ fn World.gather_light(self, edit frame: g.Frame, view: Framing, trail_length: F3
     )
   }
 
-  trails = film.expose(edit frame, trails_key, @shot.fade_over(trail_length), (edit pass) => {
+  kept = if @is_repainted { 0 } else { @shot.fade_over(trail_length) }
+  trails = film.expose(edit frame, trails_key, kept, (edit pass) => {
     pass.camera = view.camera
-    swarm.draw_trails(edit pass, @shot, view, trail_length.pow(-0.8))
+    swarm.draw_trails(edit pass, @shot, @palette, view, trail_length.pow(-0.8))
   })
 
   frame.render_to_texture(width, height, transparent, sampler: with_mipmaps, (edit pass) => {
     pass.camera = view.camera
     pass.fill(pixel => trails.load(pixel.column(), pixel.row()).rgb())
-    swarm.draw_balls(edit pass, @shot, view)
+    swarm.draw_balls(edit pass, @shot, @palette, view)
   })
 }
 
@@ -78,11 +99,12 @@ pub fn World.draw_map(self, canvas: HTMLCanvasElement) {
   var frame = g.Frame.new(canvas)
   pixel_size = 1 / F32(frame.height)
   bounces = @gather_bounces(edit frame, pixel_size)
-  course = @preview?.course else @shot.course
+  (course, patch) = (@preview?.course else @shot.course, @patch)
   frame.render_to_screen(
     black,
     (edit pass) => pass.fill(
       pixel => plot.paper_at(course, pixel.uv, pixel_size)
+        + patch.color_at(pixel.uv, pixel_size)
         + light.develop(bounces.sample(pixel.uv).rgb())
     ),
   )
@@ -96,6 +118,7 @@ fn World.gather_bounces(self, edit frame: g.Frame, pixel_size: F32) -> g.Texture
     })
   }
 
+  dimming: F32 = if @patch.is_empty() { 1 } else { 0.45 }
   earlier = film.expose(edit frame, bounces_key, @shot.fade_over(plot.memory), (edit pass) => {
     pass.camera = plot.camera
     plot.draw_new_bounces(edit pass, @shot, pixel_size)
@@ -103,7 +126,7 @@ fn World.gather_bounces(self, edit frame: g.Frame, pixel_size: F32) -> g.Texture
 
   frame.render_to_texture(frame.width, frame.height, transparent, (edit pass) => {
     pass.camera = plot.camera
-    pass.fill(pixel => earlier.load(pixel.column(), pixel.row()).rgb())
-    plot.draw_latest_bounces(edit pass, @shot, pixel_size)
+    pass.fill(pixel => earlier.load(pixel.column(), pixel.row()).rgb() * dimming)
+    plot.draw_latest_bounces(edit pass, @shot, @palette, pixel_size)
   })
 }

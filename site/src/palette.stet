@@ -1,0 +1,26 @@
+// How each ball is colored, given which balls the brush has lit.
+import shading { Rgb, rgb }
+import ./light
+import ./shot { Member }
+import ./tally { shot_size }
+
+const lamplight = rgb(1, 0.8, 0.5)
+
+// How much brighter than usual the lit balls are, and the others.
+pub data Palette { lit: F32, unlit: F32 }
+
+pub const plain = Palette { lit: 1, unlit: 1 }
+
+// The fewer balls are lit, the brighter each is, so that even a handful can be seen.
+pub fn brushed(lit_count: Int) -> Palette {
+  share = F32(max(lit_count, shot_size / 100)) / shot_size
+  Palette { lit: 1.2 * share.pow(-0.6), unlit: 0.05 }
+}
+
+pub fn Palette.color_of(self, member: Member) -> Rgb {
+  color = light.color_of(member.tint)
+  if member.is_lit { color.mix(lamplight, 0.3) * @lit } else { color * @unlit }
+}
+
+// A bead is bright already, so it's only ever dimmed.
+pub fn Palette.for_beads(self) -> Palette { Palette { ..self, lit: min(@lit, 2) } }
