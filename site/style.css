@@ -36,7 +36,8 @@ canvas { position: absolute; inset: 0; width: 100%; height: 100%; }
 .handle.center { --size: 16px; background: none; opacity: 0.45; }
 .handle.edge { --size: 9px; cursor: ew-resize; }
 .handle.striker { --size: 20px; border: 2px solid white; background: none; box-shadow: 0 0 0 1px #0008; }
-.handle.aim { --size: 11px; border-color: #000a; background: white; }
+.handle.aim { --size: 16px; border: 0; background: none; }
+.handle.aim::before { content: ""; position: absolute; inset: 0; background: white; clip-path: polygon(100% 50%, 5% 8%, 28% 50%, 5% 92%); }
 .stage.erasing .handle { pointer-events: none; }
 
 main > footer { grid-area: footer; display: grid; gap: 0.6rem; padding: 0 1.25rem 0.9rem; }
@@ -59,7 +60,9 @@ h2 small { margin-left: 0.5rem; color: var(--faint); font-size: 0.85rem; font-st
 
 .note { display: flex; align-items: center; justify-content: space-between; gap: 0.5rem; min-height: 2rem; }
 .note p { margin: 0; color: var(--faint); font-variant-numeric: tabular-nums; }
-#lit { color: var(--brass); }
+#verdict { color: var(--ink); }
+#lit, #verdict.repeating { color: var(--brass); }
+.fine-print { margin: -0.3rem 0 0; color: var(--faint); font-size: 0.8rem; line-height: 1.35; }
 
 .counts { display: grid; grid-template-columns: repeat(3, 1fr); margin: 0; }
 .counts div { display: block; }

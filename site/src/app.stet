@@ -22,6 +22,7 @@ view Page() {
     <aside>
       <section><bounce_map.BounceMap/></section>
       <section><panel.Counts/></section>
+      <section><panel.WhiteBall/></section>
       <section><panel.Sliders/></section>
     </aside>
   </main>

@@ -201,3 +201,26 @@ test "brushing the map lights the balls that bounced there, and dims the rest" {
   watch(tab, 1)
   expect light_near(tab, 0, 0.74) > 220 and map_light(tab, 0.3125, 7.2) < 45
 }
+
+test "the white ball rolls along its path, which is labeled and turns gold when it repeats" {
+  set_time_limit(180s)
+  tab = open_page()
+  expect tab.texts(css("#verdict")) == ["No return in 40 bounces"]
+  expect tab.has_text(css(".fine-print"), "within 1 mm")
+    and tab.has_text(css(".fine-print"), "0.1°")
+
+  // It's aimed 0.9 radians above the x axis, so each meter takes it 0.622 m across and 0.783 m up.
+  watch(tab, 2)
+  ball = table_color(tab, -1.041 + 0.311, -0.392 - 0.012)
+  expect ball.r > 240 and ball.g > 240 and ball.b > 240
+  expect light_near(tab, -1.041 + 0.622, -0.783) > 90
+
+  // From the middle of the circle, it only goes to and fro.
+  tab.click("Circle")
+  press_at(tab, 0, 0)
+  watch(tab, 1)
+  expect tab.texts(css("#verdict")) == ["Repeating after 2 bounces"]
+  line = table_color(tab, -0.362 * 0.9, 0.932 * 0.9)
+  expect line.r > 150 and line.r > line.g > line.b
+  expect map_light(tab, 0.3715, 0) > 240
+}

@@ -1,5 +1,7 @@
 // The figures and the sliders beside the table.
+import ./path { Path, Verdict }
 import ./play
+import ./repeats
 import ./session
 import ./tally { shot_size }
 import ./timetable { ticks_per_meter }
@@ -11,6 +13,31 @@ pub view Counts() {
     <div><dt>"Rolled"</dt><dd>"{(F64(play.counted_at) / ticks_per_meter).to_fixed(1)} m"</dd></div>
   </dl>
   <meter aria-label="Balls on the table" max={shot_size} value={play.tally.rolling()}></meter>
+}
+
+pub view WhiteBall() {
+  live verdict = Path.of(session.setup).verdict
+
+  millimeters = (F64(repeats.position_tolerance) / 1000).to_fixed(0)
+  degrees = (F64(repeats.direction_tolerance) * 360 / repeats.full_turn).to_fixed(1)
+
+  <h2>"The white ball" <small>"drag its arrow to aim it"</small></h2>
+  <div class="note">
+    <p id="verdict" role="status" class.repeating={@verdict is :repeating(_)}>
+      {describe(@verdict)}
+    </p>
+  </div>
+  <p class="fine-print">
+    "Repeating means back within {millimeters} mm of its first bounce, and leaving within {degrees}° of the same direction."
+  </p>
+}
+
+fn describe(verdict: Verdict) -> Text {
+  match verdict {
+    :repeating(period) => "Repeating after {period.with_noun("bounce", "bounces")}"
+    :pocketed(bounces) => "Pocketed after {bounces.with_noun("bounce", "bounces")}"
+    :open => "No return in {path.longest_period} bounces"
+  }
 }
 
 pub view Sliders() {

@@ -137,6 +137,7 @@ view Handles() {
         aria-label={name_of(handle)}
         style.left="{at.x}%"
         style.top="{at.y}%"
+        style.rotate="{if handle == :aim { session.setup.aim } else { 0 }}rad"
         on.pointerdown={@pressed_handle = handle}
         on.keydown={press_key(handle, event)}
       >

@@ -8,11 +8,13 @@ import ./furniture { Furniture }
 import ./light
 import ./palette { Palette }
 import ./patch { Patch }
+import ./path { Path }
 import ./plot
 import ./preview { Preview }
 import ./setup { Setup }
 import ./shot { Shot }
 import ./swarm
+import ./white_ball { Track }
 
 const trails_key = 0
 const bounces_key = 1
@@ -23,6 +25,7 @@ const with_mipmaps = g.Sampler { repeats: false, srgb: false }
 pub type World {
   pub readonly shot: Shot,
   furniture: Furniture,
+  track: Track,
   patch: Patch,
   palette: Palette = palette.plain,
   is_repainted: Bool = false,
@@ -30,14 +33,19 @@ pub type World {
 }
 
 pub fn World.new(setup: Setup) -> World {
-  World { shot: Shot.strike(setup), furniture: Furniture(setup), patch: Patch([]) }
+  World {
+    shot: Shot.strike(setup),
+    furniture: Furniture(setup),
+    track: Track(Path.of(setup)),
+    patch: Patch([]),
+  }
 }
 
 pub fn World.advance(edit self, ticks: u32) { @shot.advance(ticks) }
 
 pub fn World.show_preview(edit self, setup: Setup) {
   if @preview?.setup == setup { return }
-  (@preview, @furniture) = (Preview(setup), Furniture(setup))
+  (@preview, @furniture, @track) = (Preview(setup), Furniture(setup), Track(Path.of(setup)))
 }
 
 // Lights the balls that have bounced under the stroke. A stroke that doesn't go on from the last
@@ -63,6 +71,8 @@ pub fn World.draw_table(self, canvas: HTMLCanvasElement, trail_length: F32) {
       pixel => furniture.color_at(pixel.position_2d(), view.pixel)
         + light.develop((balls.sample(pixel.uv) + glow.sample(pixel.uv)).rgb())
     )
+    @track.draw_path(edit pass, view)
+    if @preview is none { white_ball.draw_ball(edit pass, @shot) }
     furniture.draw_discs(edit pass, view)
   })
 }
@@ -100,14 +110,15 @@ pub fn World.draw_map(self, canvas: HTMLCanvasElement) {
   pixel_size = 1 / F32(frame.height)
   bounces = @gather_bounces(edit frame, pixel_size)
   (course, patch) = (@preview?.course else @shot.course, @patch)
-  frame.render_to_screen(
-    black,
-    (edit pass) => pass.fill(
+  frame.render_to_screen(black, (edit pass) => {
+    pass.camera = plot.camera
+    pass.fill(
       pixel => plot.paper_at(course, pixel.uv, pixel_size)
         + patch.color_at(pixel.uv, pixel_size)
         + light.develop(bounces.sample(pixel.uv).rgb())
-    ),
-  )
+    )
+    @track.draw_marks(edit pass)
+  })
 }
 
 fn World.gather_bounces(self, edit frame: g.Frame, pixel_size: F32) -> g.Texture {

@@ -1,0 +1,38 @@
+import math { pi }
+import shading { vec2 }
+import ./scenes { Scene }
+
+// In the circle, a ball that's struck straight up from here goes around a regular polygon.
+fn around_polygon(sides: F32) -> Setup {
+  Setup { ..Scene.circle.setup(), striker: vec2(1.12 * (pi / sides).cos(), 0), aim: -pi / 2 }
+}
+
+test "regular polygons and stars in a circle repeat, after as many bounces as they have points" {
+  expect Path.of(around_polygon(3)).verdict == :repeating(3)
+  expect Path.of(around_polygon(7)).verdict == :repeating(7)
+  expect Path.of(around_polygon(5.0 / 2.0)).verdict == :repeating(5)
+}
+
+test "a triangle that misses closing by 0.8 mm repeats, and one that misses by 1.2 mm doesn't" {
+  // Each millimeter that the striker moves out opens the triangle by 6.93 mm.
+  triangle = around_polygon(3)
+  near = Setup { ..triangle, striker: triangle.striker + vec2(0.0008 / 6.93, 0) }
+  far = Setup { ..triangle, striker: triangle.striker + vec2(0.0012 / 6.93, 0) }
+  expect Path.of(near).verdict == :repeating(3) and Path.of(far).verdict == :open
+}
+
+test "a path that's back at its first bounce, but going the other way, hasn't repeated yet" {
+  // It bounces off the middle of the triangle's base, meets a side squarely, and retraces its
+  // steps.
+  setup = Setup { ..Scene.triangle.setup(), striker: vec2(-0.34641, 0.88), aim: pi / 6 }
+  path = Path.of(setup)
+  expect (path.legs[3].from - path.legs[1].from).length() < 0.0001
+  expect path.verdict == :repeating(4)
+}
+
+test "a path can end in a pocket" {
+  pool = Scene.pool.setup()
+  expect Path.of(Setup { ..pool, striker: vec2(0, 0), aim: pi / 2 }).verdict == :pocketed(0)
+  banked = Setup { ..pool, striker: vec2(-0.75, 0), aim: F32(-0.84).atan2(0.25) }
+  expect Path.of(banked).verdict == :pocketed(1)
+}
