@@ -224,3 +224,15 @@ test "the white ball rolls along its path, which is labeled and turns gold when 
   expect line.r > 150 and line.r > line.g > line.b
   expect map_light(tab, 0.3715, 0) > 240
 }
+
+test "the search finds one repeating path after another, and a nudge spoils it" {
+  set_time_limit(180s)
+  tab = open_page()
+  tab.click("Circle")
+  tab.click("Find a repeat")
+  expect tab.texts(css("#verdict")) == ["Repeating after 3 bounces"]
+  tab.click("Find another")
+  expect tab.texts(css("#verdict")) == ["Repeating after 4 bounces"]
+  tab.press_in("Cushion C", "down")
+  expect tab.texts(css("#verdict")) == ["No return in 40 bounces"]
+}

@@ -26,6 +26,15 @@ pub view WhiteBall() {
     <p id="verdict" role="status" class.repeating={@verdict is :repeating(_)}>
       {describe(@verdict)}
     </p>
+    <button class="small" disabled={session.has_search_failed} on.click={session.find_repeat()}>
+      if session.has_search_failed {
+        "None found"
+      } else if @verdict is :repeating(_) {
+        "Find another"
+      } else {
+        "Find a repeat"
+      }
+    </button>
   </div>
   <p class="fine-print">
     "Repeating means back within {millimeters} mm of its first bounce, and leaving within {degrees}° of the same direction."

@@ -1,6 +1,7 @@
 // What the person has chosen. The play loop reads it at each frame.
 import extra/undo
 import ./scenes { Scene }
+import ./search
 import ./setup { Setup }
 
 const scene_setups: List<Setup> = Scene.all.map(scene => scene.setup())
@@ -14,6 +15,9 @@ pub live scene = Scene.all.first_where(choice => scene_setups[Int(choice)] == @s
 // While something is being dragged, the shot waits, and this has the setup from before.
 var before_drag: Setup? = none
 pub live is_dragging = @before_drag is not none
+
+var searched_in_vain: Setup? = none
+pub live has_search_failed = @searched_in_vain == @setup
 
 // The play loop strikes a new shot whenever this changes.
 pub var strikes = 0
@@ -63,6 +67,13 @@ pub fn go_back() {
 
 pub fn go_forward() {
   if not @is_dragging and @history.redo(edit @setup) { strike() }
+}
+
+pub fn find_repeat() {
+  match search.next_repeat(@setup) {
+    some(found) => change(found)
+    none => @searched_in_vain = @setup
+  }
 }
 
 pub fn toggle_pause() { @is_paused = not @is_paused }
