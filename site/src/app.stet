@@ -52,6 +52,9 @@ view Transport() {
     >
       <Icon name={if session.is_paused { icons.play } else { icons.pause }}/>
     </button>
+    <button class="ghost icon" aria-label="Turn back" on.click={session.turn_back()}>
+      <Icon name={icons.rewind}/>
+    </button>
   </div>
 }
 

@@ -236,3 +236,25 @@ test "the search finds one repeating path after another, and a nudge spoils it" 
   tab.press_in("Cushion C", "down")
   expect tab.texts(css("#verdict")) == ["No return in 40 bounces"]
 }
+
+test "balls that are turned back gather where they were struck" {
+  set_time_limit(180s)
+  tab = open_page()
+  tab.click("Triangle")
+  wait(3s)
+  tab.click("Turn back")
+  wait(3s - frame)
+  watch(tab, 1)
+  expect light_near(tab, 0, 0.36) > 245 and is_bare_cloth(table_color(tab, -0.6, 0.7))
+}
+
+test "a narrow fan only goes where it's aimed" {
+  set_time_limit(180s)
+  tab = open_page()
+  expect tab.is_visible("360°")
+  tab.type("Fan", "7")
+  watch(tab, 2)
+  expect tab.texts(css(".reading"))[0] == "45°"
+  expect light_near(tab, -1.041 + 0.35, -0.25) > 150
+    and is_bare_cloth(table_color(tab, -1.041, 0.3))
+}

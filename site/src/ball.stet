@@ -51,6 +51,15 @@ pub fn Ball.roll(edit self, course: Course, now: Tick, most_bounces: Size = most
 // Goes on by this many bounces, however long they take.
 pub fn Ball.skip(edit self, course: Course, bounces: Size) { @roll(course, last_tick, bounces) }
 
+// Sends the ball back the way that it came, from where it is now.
+pub fn Ball.turn_back(edit self, course: Course, now: Tick) {
+  if not @is_rolling() { return }
+  self = Ball {
+    ..Ball.strike(course, @position(now), -@heading, min(now, @leg.end())),
+    mark: @mark,
+  }
+}
+
 // The heading is scaled again at each bounce, so that rounding never builds up in its length.
 fn reflect(heading: Vec2, normal: Vec2) -> Vec2 {
   turned = heading - normal * (2 * heading.dot(normal))

@@ -72,3 +72,16 @@ test "the size of the steps makes no difference to where a ball goes" (steps: Li
 
   expect ball == after(course, vec2(-0.6, 0), direction(F32(aim)), now)
 }
+
+test "a ball that's turned back retraces its path, unless it's in a pocket" {
+  course = square(pockets: [Disc { center: vec2(-0.5, 0), radius: 0.1 }])
+  var ball = after(course, vec2(0.2, -0.1), vec2(0.8, 0.6), 4_000_000)
+  ball.turn_back(course, 4_000_000)
+  ball.roll(course, 8_000_000)
+  expect is_at(ball.position(8_000_000), 0.2, -0.1) and is_at(ball.heading, -0.8, -0.6)
+
+  sunk = after(course, Vec2.zero(), vec2(-1, 0), 1_000_000)
+  var turned = copy sunk
+  turned.turn_back(course, 1_000_000)
+  expect turned == sunk
+}

@@ -52,6 +52,14 @@ fn describe(verdict: Verdict) -> Text {
 pub view Sliders() {
   <div class="sliders">
     <Slider
+      label="Fan"
+      reading="{session.spreads[session.spread_notch]}°"
+      low={0}
+      high={session.spreads.size - 1}
+      notch={session.spread_notch}
+      on.slide={session.set_spread(value)}
+    />
+    <Slider
       label="Pace"
       reading="{session.pace.to_fixed(1)} m/s"
       low={-4}

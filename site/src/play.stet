@@ -50,6 +50,7 @@ task play {
     last_frame = now
     if replace(edit strikes, session.strikes) != session.strikes { world = new_world() }
 
+    if session.take_turn_back() { world.turn_back() }
     if session.is_dragging { world.show_preview(session.setup) }
 
     is_still = session.is_paused or session.is_dragging

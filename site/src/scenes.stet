@@ -35,7 +35,7 @@ pub fn Scene.setup(self) -> Setup {
   match self {
     :oval => Setup { outline: oval, striker: oval.foci()[0] }
     :circle => Setup { outline: ellipse(1.12, 1.12), striker: vec2(-0.62, 0), aim: -1.2 }
-    :weave => Setup { outline: oval, striker: vec2(-0.45, 0.2), aim: -1.95, spread: 0.3 }
+    :weave => Setup { outline: oval, striker: vec2(-0.45, 0.2), aim: -1.95, spread: pi / 18 }
     :lens => Setup { outline: lens(), striker: Vec2.zero() }
     :triangle => Setup { outline: triangle(), striker: vec2(0, 0.36) }
     :pebble => Setup { outline: pebble(), striker: vec2(-0.2, 0.35) }

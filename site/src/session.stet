@@ -1,10 +1,14 @@
 // What the person has chosen. The play loop reads it at each frame.
+import math { tau }
 import extra/undo
 import ./scenes { Scene }
 import ./search
 import ./setup { Setup }
 
 const scene_setups: List<Setup> = Scene.all.map(scene => scene.setup())
+
+// The widths of fan that the slider offers, in degrees.
+pub const spreads: List<F32> = [0.01, 0.1, 1, 2, 5, 10, 20, 45, 90, 180, 360]
 
 pub var setup = Scene.oval.setup()
 pub var history = undo.History<Setup>.new(max_steps: 200)
@@ -22,6 +26,7 @@ pub live has_search_failed = @searched_in_vain == @setup
 // The play loop strikes a new shot whenever this changes.
 pub var strikes = 0
 pub var is_paused = false
+var is_turning_back = false
 
 // These two are the positions of sliders, and each doubles its quantity in two notches.
 pub var pace_notch = 0
@@ -33,10 +38,20 @@ pub live pace = (F32(@pace_notch) / 2).exp2()
 // The meters in which a trail fades to about a third.
 pub live trail_length = (F32(@trail_notch) / 2).exp2()
 
+pub live spread_notch =
+  spreads.partition_point(degrees => degrees < @setup.spread.to_degrees() * 0.99)
+
 pub fn strike() {
   @strikes += 1
-  @is_paused = false
+  (@is_paused, @is_turning_back) = (false, false)
 }
+
+pub fn turn_back() {
+  (@is_paused, @is_turning_back) = (false, not @is_turning_back)
+}
+
+// Whether the balls should be turned back. It's true only once for each request.
+pub fn take_turn_back() -> Bool { replace(edit @is_turning_back, false) }
 
 pub fn show(choice: Scene) {
   (@pace_notch, @trail_notch) = (choice.pace_notch, choice.trail_notch)
@@ -77,6 +92,12 @@ pub fn find_repeat() {
 }
 
 pub fn toggle_pause() { @is_paused = not @is_paused }
+
+pub fn set_spread(notch: Int) {
+  if spreads.get(notch) is some(degrees) {
+    change(Setup { ..@setup, spread: degrees * (tau / 360) })
+  }
+}
 
 pub fn set_pace(notch: Int) { @pace_notch = notch }
 

@@ -61,6 +61,11 @@ fn Member.roll(edit self, course: Course, before: Tick, now: Tick) {
   @rebound = Stretch { start: if @has_bounced { @ball.from } else { end }, end }
 }
 
+pub fn Shot.turn_back(edit self) {
+  (course, now) = (@course, @now)
+  @members.each((_, edit member) => member.ball.turn_back(course, now))
+}
+
 // Lights each rolling ball whose latest bounce is in the patch. It then stays lit.
 pub fn Shot.light_up(edit self, patch: Patch) {
   @members.each((_, edit member) => {

@@ -43,6 +43,8 @@ pub fn World.new(setup: Setup) -> World {
 
 pub fn World.advance(edit self, ticks: u32) { @shot.advance(ticks) }
 
+pub fn World.turn_back(edit self) { @shot.turn_back() }
+
 pub fn World.show_preview(edit self, setup: Setup) {
   if @preview?.setup == setup { return }
   (@preview, @furniture, @track) = (Preview(setup), Furniture(setup), Track(Path.of(setup)))
