@@ -1,7 +1,7 @@
 @import "stet/look";
 @palette { color: #e3b465; gray: cool }
 
-:root { color-scheme: dark; --font-size: 14px; --brass: #e3b465; --ink: #dfe3f0; --faint: #929ab4; --rule: #1f2336; }
+:root { color-scheme: dark; --background: #090a11; --muted: #1a1e31; --secondary: #1a1e31; --font-size: 14px; --brass: #e3b465; --ink: #dfe3f0; --faint: #929ab4; --rule: #1f2336; }
 html, body { margin: 0; height: 100%; background: #090a11; color: var(--ink); }
 
 main {
@@ -17,6 +17,7 @@ h1 em { color: var(--brass); }
 nav { display: flex; flex-wrap: wrap; gap: 1px; }
 nav button { color: var(--faint); padding-inline: 0.55rem; }
 nav button[aria-pressed=true] { color: var(--brass); background: #e3b4651c; }
+nav .tour { margin-left: 0.5rem; border: 1px solid var(--rule); border-radius: 1rem; }
 
 /* The table */
 .stage { grid-area: stage; position: relative; container-type: size; touch-action: none; user-select: none; -webkit-user-select: none; }
@@ -40,8 +41,9 @@ canvas { position: absolute; inset: 0; width: 100%; height: 100%; }
 .handle.aim::before { content: ""; position: absolute; inset: 0; background: white; clip-path: polygon(100% 50%, 5% 8%, 28% 50%, 5% 92%); }
 .stage.erasing .handle { pointer-events: none; }
 
-main > footer { grid-area: footer; display: grid; gap: 0.6rem; padding: 0 1.25rem 0.9rem; }
+main > footer { grid-area: footer; display: grid; gap: 0.5rem; padding: 0 1.25rem 0.6rem; }
 .caption { margin: 0; min-height: 1.4em; text-align: center; font: italic 1.05rem/1.4 Georgia, "Iowan Old Style", serif; color: #c5cadd; }
+.advice { margin: 0; text-align: center; color: var(--faint); font-size: 0.85rem; }
 .toolbar { display: flex; flex-wrap: wrap; justify-content: center; gap: 0.5rem 1.5rem; }
 .toolbar .row { --gap: 0.25rem; }
 
@@ -75,6 +77,9 @@ meter { width: 100%; height: 4px; }
 .sliders span { flex: 0 0 3.9rem; }
 .sliders input { flex: 1; min-width: 0; }
 .reading { color: var(--faint); text-align: right; font-variant-numeric: tabular-nums; }
+
+dialog { width: min(36rem, 92vw); background: #121524; }
+dialog h2 { margin-bottom: 1.2rem; }
 
 @media (max-width: 820px) {
   main { grid-template: "header" auto "stage" min(76vw, 80dvh) "footer" auto "aside" auto / minmax(0, 1fr); height: auto; }

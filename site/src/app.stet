@@ -1,23 +1,26 @@
 // The page: the table with its tools, and a panel beside it.
 import icons { Icon }
+import widgets/dialog
+import widgets/shortcuts
+import widgets/tooltips
 import ./bounce_map
+import ./commands { Command }
 import ./panel
 import ./scenes { Scene }
 import ./session
 import ./stage
 
-const own_table = "Drag a letter to bend its cushion, or press on the cloth to strike from there."
-
 view Page() {
-  <main>
+  <main on.keydown={commands.press(event)}>
     <header>
       <h1>"One Shot, " <em>"Every Direction"</em></h1>
       <Scenes/>
     </header>
     <stage.Stage/>
     <footer>
-      <p class="caption">{stage.advice else session.scene.map(scenes.caption) else own_table}</p>
-      <div class="toolbar"><Transport/><stage.Tools/><History/></div>
+      <p class="caption">{session.scene.map(scenes.caption) else "A table of your own."}</p>
+      <Toolbar/>
+      <p class="advice">{stage.advice}</p>
     </footer>
     <aside>
       <section><bounce_map.BounceMap/></section>
@@ -25,6 +28,8 @@ view Page() {
       <section><panel.WhiteBall/></section>
       <section><panel.Sliders/></section>
     </aside>
+    if commands.shows_help { <Help/> }
+    <tooltips.Tooltips/>
   </main>
 }
 
@@ -39,42 +44,64 @@ view Scenes() {
         {choice.title}
       </button>
     }
+    <button
+      class="ghost small tour"
+      aria-pressed={session.is_touring}
+      data-tip="Go from table to table"
+      on.click={session.toggle_tour()}
+    >
+      "Tour"
+    </button>
   </nav>
 }
 
-view Transport() {
-  <div class="row">
-    <button class="primary" on.click={session.strike()}><Icon name={icons.sun}/>"Strike"</button>
-    <button
-      class="ghost icon"
-      aria-label={if session.is_paused { "Play" } else { "Pause" }}
-      on.click={session.toggle_pause()}
-    >
-      <Icon name={if session.is_paused { icons.play } else { icons.pause }}/>
-    </button>
-    <button class="ghost icon" aria-label="Turn back" on.click={session.turn_back()}>
-      <Icon name={icons.rewind}/>
-    </button>
+view Toolbar() {
+  <div class="toolbar">
+    <div class="row">
+      <button class="primary" on.click={commands.run(:strike)}>
+        <Icon name={icons.sun}/>"Strike"
+      </button>
+      <IconButton
+        command={:pause}
+        icon={if session.is_paused { icons.play } else { icons.pause }}
+        label={if session.is_paused { "Play" } else { "Pause" }}
+      />
+      <IconButton command={:turn_back} icon={icons.rewind}/>
+    </div>
+    <stage.Tools/>
+    <div class="row">
+      <IconButton command={:undo} icon={icons.undo_2} disabled={not session.history.can_undo()}/>
+      <IconButton command={:redo} icon={icons.redo_2} disabled={not session.history.can_redo()}/>
+      <IconButton command={:help} icon={icons.circle_question_mark}/>
+    </div>
   </div>
 }
 
-view History() {
-  <div class="row">
-    <button
-      class="ghost icon"
-      aria-label="Undo"
-      disabled={not session.history.can_undo()}
-      on.click={session.go_back()}
-    >
-      <Icon name={icons.undo_2}/>
-    </button>
-    <button
-      class="ghost icon"
-      aria-label="Redo"
-      disabled={not session.history.can_redo()}
-      on.click={session.go_forward()}
-    >
-      <Icon name={icons.redo_2}/>
-    </button>
-  </div>
+view IconButton(command: Command, icon: icons.Drawing, label: Str? = none, ...button) {
+  name = label else command.label
+  <button class="ghost icon" aria-label={name} data-tip={name} on.click={commands.run(command)} ...>
+    <Icon name={icon}/>
+  </button>
+}
+
+view Help() {
+  <dialog.Dialog aria-label="Help" on.close={commands.run(:help)}>
+    <h2>"A hundred thousand balls, struck from one point"</h2>
+    <p>
+      "They pass through one another and never slow down. A ball's color says which way it was struck. "
+      "A few are drawn larger, so that you can follow them."
+    </p>
+    <p>
+      "Across the map is where a bounce happened, by the cushion's letter or the post's number. "
+      "Up it is the angle, where 0° is straight back out. "
+      "An orderly table draws curves there, and a chaotic one fills it with dust."
+    </p>
+    <p>
+      "Try turning the balls back. In the circle or the triangle they all come home. "
+      "On a chaotic table, errors of a thousandth of a millimeter grow at every bounce, and soon they can't."
+    </p>
+    <p>"The arrow keys move a handle or the brush, and Delete removes a post or a pocket."</p>
+    <shortcuts.Sheet commands={commands.all}/>
+    <footer><button on.click={commands.run(:help)}>"Close"</button></footer>
+  </dialog.Dialog>
 }

@@ -1,4 +1,4 @@
-import test_tabs { css, open_tab, wait }
+import test_tabs { css, open_tab, role, wait }
 import ./onlooker {
   brightness, counts, number_in, frame, is_bare_cloth, is_wood, light_near, map_light, open_page,
   point_at, point_at_map, press_at, table_color, watch,
@@ -95,7 +95,7 @@ test "a dragged cushion bends, with a preview of the rays, and Undo straightens 
   watch(tab, 1)
   expect is_wood(table_color(tab, 0, -0.74)) and brightness(table_color(tab, 0, -1.12)) < 22
   expect light_near(tab, 0.6, 0.3) > 60
-  expect tab.count(css(".focus")) == 0 and tab.has_text(css(".caption"), "Drag a letter")
+  expect tab.count(css(".focus")) == 0 and tab.has_text(css(".caption"), "A table of your own")
 
   tab.pointer_up()
   watch(tab, 1)
@@ -257,4 +257,34 @@ test "a narrow fan only goes where it's aimed" {
   expect tab.texts(css(".reading"))[0] == "45°"
   expect light_near(tab, -1.041 + 0.35, -0.25) > 150
     and is_bare_cloth(table_color(tab, -1.041, 0.3))
+}
+
+test "the tour goes from table to table, until the person takes a hand" {
+  tab = open_tab("/")
+  wait(13s)
+  expect tab.has_text(css(".caption"), "one focus of an ellipse")
+  wait(2s)
+  expect tab.has_text(css(".caption"), "Off center") and tab.is_disabled("Undo")
+  tab.click("Lens")
+  wait(5m)
+  expect tab.has_text(css(".caption"), "Two parabolas")
+  tab.click("Tour")
+  wait(17s)
+  expect tab.has_text(css(".caption"), "kaleidoscope")
+}
+
+test "the keyboard's shortcuts work, and the help lists them" {
+  tab = open_tab("/")
+  tab.press("p")
+  expect tab.is_visible("Play")
+  tab.press("r")
+  expect tab.texts(css("#verdict")) == ["Repeating after 3 bounces"] and tab.is_visible("Pause")
+  tab.press("ctrl+z")
+  expect tab.texts(css("#verdict")) == ["No return in 40 bounces"]
+  tab.click("Redo")
+  expect tab.texts(css("#verdict")) == ["Repeating after 3 bounces"]
+  tab.click("Help")
+  expect tab.has_text(role(:dialog), "Turn back")
+  tab.click("Close")
+  expect not tab.is_visible(role(:dialog))
 }

@@ -17,12 +17,14 @@ fn point_of(event: PointerEvent) -> Vec2 {
 fn press(event: PointerEvent) {
   if event.button != 0 { return }
   @painter = event.id
+  session.stop_tour()
   brush.begin(point_of(event))
 }
 
 fn press_key(event: KeyEvent) {
   way = keys.arrow(event.key) else return
   event.prevent_default()
+  session.stop_tour()
   brush.nudge(way * 0.025)
 }
 

@@ -5,17 +5,18 @@ import ./disc { Disc }
 import ./outline { Outline, Side, ellipse, polygon }
 import ./setup { Setup }
 
-// The notches are where the sliders for the pace and the trails are set.
-pub table Scene | title: Str | pace_notch: Int | trail_notch: Int {
-  oval          | "Oval"     | 0               | 1
-  circle        | "Circle"   | 0               | 3
-  weave         | "Weave"    | 6               | 9
-  lens          | "Lens"     | 0               | 0
-  triangle      | "Triangle" | 0               | -1
-  pebble        | "Pebble"   | 3               | 5
-  stadium       | "Stadium"  | 2               | 5
-  post          | "Post"     | 0               | 0
-  pool          | "Pool"     | 1               | -1
+// The notches are where the sliders for the pace and the trails are set. `stay` is how long the
+// tour spends on a table.
+pub table Scene | title: Str | pace_notch: Int | trail_notch: Int | stay: Duration {
+  oval          | "Oval"     | 0               | 1                | 14s
+  circle        | "Circle"   | 0               | 3                | 22s
+  weave         | "Weave"    | 6               | 9                | 22s
+  lens          | "Lens"     | 0               | 0                | 16s
+  triangle      | "Triangle" | 0               | -1               | 18s
+  pebble        | "Pebble"   | 3               | 5                | 30s
+  stadium       | "Stadium"  | 2               | 5                | 24s
+  post          | "Post"     | 0               | 0                | 18s
+  pool          | "Pool"     | 1               | -1               | 24s
 }
 
 pub table caption(scene: Scene) -> Str {

@@ -1,6 +1,7 @@
 // What the person has chosen. The play loop reads it at each frame.
 import math { tau }
 import extra/undo
+import ./brush
 import ./scenes { Scene }
 import ./search
 import ./setup { Setup }
@@ -28,6 +29,9 @@ pub var strikes = 0
 pub var is_paused = false
 var is_turning_back = false
 
+// The page goes from table to table by itself, until the person takes a hand.
+pub var is_touring = true
+
 // These two are the positions of sliders, and each doubles its quantity in two notches.
 pub var pace_notch = 0
 pub var trail_notch = 1
@@ -41,12 +45,31 @@ pub live trail_length = (F32(@trail_notch) / 2).exp2()
 pub live spread_notch =
   spreads.partition_point(degrees => degrees < @setup.spread.to_degrees() * 0.99)
 
+task tour {
+  run while @is_touring and not @is_paused and @scene is some(current)
+  restart on @strikes
+
+  await sleep(current.stay)
+  @setup = current.next().setup()
+  prepare_for(current.next())
+  strike()
+}
+
+pub fn toggle_tour() {
+  if @is_touring { return stop_tour() }
+  show(@scene else :oval)
+  @is_touring = true
+}
+
+pub fn stop_tour() { @is_touring = false }
+
 pub fn strike() {
   @strikes += 1
   (@is_paused, @is_turning_back) = (false, false)
 }
 
 pub fn turn_back() {
+  stop_tour()
   (@is_paused, @is_turning_back) = (false, not @is_turning_back)
 }
 
@@ -54,8 +77,13 @@ pub fn turn_back() {
 pub fn take_turn_back() -> Bool { replace(edit @is_turning_back, false) }
 
 pub fn show(choice: Scene) {
-  (@pace_notch, @trail_notch) = (choice.pace_notch, choice.trail_notch)
+  prepare_for(choice)
   change(choice.setup())
+}
+
+fn prepare_for(choice: Scene) {
+  (@pace_notch, @trail_notch) = (choice.pace_notch, choice.trail_notch)
+  brush.clear()
 }
 
 // Goes to another setup in one step, and strikes.
@@ -66,6 +94,7 @@ pub fn change(take changed: Setup) {
 
 // Shows a setup without striking. However many calls there are before `drop`, they're one step.
 pub fn drag(take changed: Setup) {
+  stop_tour()
   if @before_drag is none { @before_drag = @setup }
   @setup = changed
 }
@@ -77,10 +106,12 @@ pub fn drop() {
 }
 
 pub fn go_back() {
+  stop_tour()
   if not @is_dragging and @history.undo(edit @setup) { strike() }
 }
 
 pub fn go_forward() {
+  stop_tour()
   if not @is_dragging and @history.redo(edit @setup) { strike() }
 }
 
@@ -99,6 +130,12 @@ pub fn set_spread(notch: Int) {
   }
 }
 
-pub fn set_pace(notch: Int) { @pace_notch = notch }
+pub fn set_pace(notch: Int) {
+  stop_tour()
+  @pace_notch = notch
+}
 
-pub fn set_trail(notch: Int) { @trail_notch = notch }
+pub fn set_trail(notch: Int) {
+  stop_tour()
+  @trail_notch = notch
+}

@@ -11,8 +11,8 @@ import ./session
 // How far an arrow key moves a handle, in meters.
 const nudge: F32 = 0.02
 
-table Tool | title: Str   | advice: Str? {
-  move     | "Move"       | none
+table Tool | title: Str   | advice: Str {
+  move     | "Move"       | "Drag a letter to bend its cushion, or press on the cloth to strike from there."
   post     | "Add post"   | "Press on the cloth to stand a post there. The dot on its edge sets its size."
   pocket   | "Cut pocket" | "Press on the cloth or a cushion to cut a pocket there."
   erase    | "Erase"      | "Press on a post or a pocket to take it away."

@@ -1,0 +1,41 @@
+// What the toolbar's buttons and the keyboard's shortcuts do.
+import widgets/shortcuts
+import ./brush
+import ./session
+
+pub table Command | label: Str        | keys: Str {
+  strike          | "Strike"          | "s"
+  pause           | "Pause or play"   | "p"
+  turn_back       | "Turn back"       | "t"
+  find_repeat     | "Find a repeat"   | "r"
+  clear_brush     | "Clear the brush" | "c"
+  undo            | "Undo"            | "mod+z"
+  redo            | "Redo"            | "mod+shift+z"
+  help            | "Help"            | "?"
+}
+
+pub const all: List<shortcuts.Command<Command>> = Command.all.map(command => shortcuts.Command {
+  id: command,
+  label: command.label,
+  keys: shortcuts.Keys(command.keys),
+})
+
+pub var shows_help = false
+var listener = shortcuts.Listener()
+
+pub fn run(command: Command) {
+  match command {
+    :strike => session.strike()
+    :pause => session.toggle_pause()
+    :turn_back => session.turn_back()
+    :find_repeat => session.find_repeat()
+    :clear_brush => brush.clear()
+    :undo => session.go_back()
+    :redo => session.go_forward()
+    :help => @shows_help = not @shows_help
+  }
+}
+
+pub fn press(key: KeyEvent) {
+  if @listener.press(key, all) is some(command) { run(command) }
+}
