@@ -1,7 +1,7 @@
 @import "stet/look";
 @palette { color: #e3b465; gray: cool }
 
-:root { color-scheme: dark; --background: #090a11; --muted: #1a1e31; --secondary: #1a1e31; --font-size: 14px; --brass: #e3b465; --ink: #dfe3f0; --faint: #929ab4; --rule: #1f2336; }
+:root { color-scheme: dark; --background: light-dark(white, #090a11); --muted: light-dark(#f3f3f6, #1a1e31); --secondary: var(--muted); --font-size: 14px; --brass: #e3b465; --ink: #dfe3f0; --faint: #929ab4; --rule: #1f2336; }
 html, body { margin: 0; height: 100%; background: #090a11; color: var(--ink); }
 
 main {
@@ -27,14 +27,16 @@ canvas { position: absolute; inset: 0; width: 100%; height: 100%; }
 
 /* This layer has the shape of `shown` in framing.stet. */
 .handles { position: absolute; inset: 0; margin: auto; width: min(100cqw, 100cqh * 3.5 / 2.56); height: min(100cqh, 100cqw * 2.56 / 3.5); pointer-events: none; }
-.handle, .focus { position: absolute; translate: -50% -50%; }
+.handle, .focus, .held { position: absolute; translate: -50% -50%; }
 .focus { color: #fff9; font: 300 18px/1 sans-serif; }
-.handle { --size: 12px; display: grid; place-items: center; box-sizing: border-box; width: var(--size); height: var(--size); min-height: 0; padding: 0; border: 1px solid var(--brass); border-radius: 50%; background: #1a120c; color: var(--brass); font: 600 10px/1 system-ui, sans-serif; cursor: grab; pointer-events: auto; transition: scale 0.12s, opacity 0.2s; }
+.held { font-size: clamp(9px, 1.4cqw, 13px); font-variant-numeric: tabular-nums; text-shadow: 0 0 4px #000, 0 0 2px #000; }
+.handle { --size: 12px; display: grid; place-items: center; box-sizing: border-box; width: var(--size); height: var(--size); min-height: 0; padding: 0; border: 1px solid var(--brass); border-radius: 50%; background: #1a120c; color: var(--brass); font: 600 10px/1 system-ui, sans-serif; cursor: grab; pointer-events: auto; transition: scale 0.12s; }
 .handle::after { content: ""; position: absolute; inset: -8px; border-radius: 50%; }
-.handle:hover, .handle:focus-visible { scale: 1.25; opacity: 1; }
+.handle:hover, .handle:focus-visible { scale: 1.25; }
 .handle.cushion { --size: 19px; }
 .handle.corner { border-radius: 2px; }
-.handle.center { --size: 16px; background: none; opacity: 0.45; }
+.handle.center { height: auto; aspect-ratio: 1; scale: 1; border: 0; background: none; }
+.handle.center::after { inset: 0; }
 .handle.edge { --size: 9px; cursor: ew-resize; }
 .handle.striker { --size: 20px; border: 2px solid white; background: none; box-shadow: 0 0 0 1px #0008; }
 .handle.aim { --size: 16px; border: 0; background: none; }

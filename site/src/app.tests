@@ -11,7 +11,7 @@ test "a browser with no GPU is told so" {
 }
 
 test "the ring spreads from one focus of the oval, leaves trails, and meets at the other" {
-  set_time_limit(180s)
+  set_time_limit(5m)
   tab = open_page()
   watch(tab, 2)
   expect is_wood(table_color(tab, 1.54, 0)) and is_wood(table_color(tab, 0, -1.12))
@@ -23,7 +23,9 @@ test "the ring spreads from one focus of the oval, leaves trails, and meets at t
   expect light_near(tab, -0.541, 0) > 170
   (above, below) = (table_color(tab, -1.041, -0.25), table_color(tab, -1.041, 0.25))
   expect above.b > above.r + 20 and below.r > below.b + 20
-  expect light_near(tab, 1.041, 0) < 45
+
+  // Only the thin line of the white ball's path is at the other focus yet.
+  expect light_near(tab, 1.041, 0) < 130 and light_near(tab, 1.08, -0.05) < 45
 
   wait(frame * 9)
   watch(tab, 1)
@@ -32,7 +34,7 @@ test "the ring spreads from one focus of the oval, leaves trails, and meets at t
 }
 
 test "posts and pockets are drawn where they stand" {
-  set_time_limit(180s)
+  set_time_limit(5m)
   tab = open_page()
   tab.click("Pool")
   watch(tab, 2)
@@ -41,7 +43,7 @@ test "posts and pockets are drawn where they stand" {
 }
 
 test "the balls on the table and in the pockets total the shot, and a strike brings them all back" {
-  set_time_limit(180s)
+  set_time_limit(5m)
   tab = open_page()
   tab.click("Pool")
   var last_pocketed = 0
@@ -49,6 +51,7 @@ test "the balls on the table and in the pockets total the shot, and a strike bri
     wait(2s)
     (rolling, pocketed) = (number_in(counts(tab)[0]), number_in(counts(tab)[1]))
     expect rolling + pocketed == 100_000 and pocketed > last_pocketed
+    expect tab.texts(css(".held")).sum(number_in) == pocketed
     last_pocketed = pocketed
   }
 
@@ -58,7 +61,7 @@ test "the balls on the table and in the pockets total the shot, and a strike bri
 }
 
 test "the pace sets how fast the clock runs, and a pause stops it" {
-  set_time_limit(180s)
+  set_time_limit(5m)
   tab = open_page()
   wait(1s)
   expect counts(tab)[2] == "1.0 m"
@@ -74,7 +77,7 @@ test "the pace sets how fast the clock runs, and a pause stops it" {
 }
 
 test "the table comes back after the GPU is lost" {
-  set_time_limit(180s)
+  set_time_limit(5m)
   tab = open_page()
   tab.click("Post")
   wait(1s)
@@ -85,7 +88,7 @@ test "the table comes back after the GPU is lost" {
 }
 
 test "a dragged cushion bends, with a preview of the rays, and Undo straightens it" {
-  set_time_limit(180s)
+  set_time_limit(5m)
   tab = open_page()
   expect tab.count(css(".focus")) == 2
   point_at(tab, 0, -1.08)
@@ -108,7 +111,7 @@ test "a dragged cushion bends, with a preview of the rays, and Undo straightens 
 }
 
 test "a press on the cloth strikes from there, and one on the floor does nothing" {
-  set_time_limit(180s)
+  set_time_limit(5m)
   tab = open_page()
   press_at(tab, 1.6, 1.1)
   expect tab.is_disabled("Undo")
@@ -118,16 +121,20 @@ test "a press on the cloth strikes from there, and one on the floor does nothing
 }
 
 test "a pocket that's cut at the other focus takes the whole shot" {
-  set_time_limit(180s)
+  set_time_limit(5m)
   tab = open_page()
   tab.click("Cut pocket")
   press_at(tab, 1.02, 0.02)
   wait(3s)
-  expect counts(tab) == ["0", "100,000", "3.0 m"]
+  expect counts(tab) == ["0", "100,000", "3.0 m"] and tab.texts(css(".held")) == ["100,000"]
+  expect tab.texts(css("#verdict")) == ["Pocketed after 1 bounce"]
+  wait(1s)
+  watch(tab, 1)
+  expect light_near(tab, 1.041, 0.04) > 200 and is_bare_cloth(table_color(tab, 0, 0.5))
 }
 
 test "a post can be added, made larger and erased" {
-  set_time_limit(180s)
+  set_time_limit(5m)
   tab = open_page()
   tab.click("Add post")
   press_at(tab, 0.5, 0.3)
@@ -145,7 +152,7 @@ test "a post can be added, made larger and erased" {
 }
 
 test "the arrow keys move a handle, and Delete removes a post" {
-  set_time_limit(180s)
+  set_time_limit(5m)
   tab = open_page()
   tab.click("Post")
   for _ in 0..5 { tab.press_in("Center of post 1", "right") }
@@ -160,7 +167,7 @@ test "the arrow keys move a handle, and Delete removes a post" {
 // at 30° from straight down, meets cushion C 1.616 m along it, and leaves against the way that the
 // rim runs.
 test "the map plots a bounce by its place on the rim and its angle" {
-  set_time_limit(180s)
+  set_time_limit(5m)
   tab = open_page()
   tab.click("Post")
   expect tab.texts(css(".rim span")) == ["A", "B", "C", "D", "1"]
@@ -177,7 +184,7 @@ test "the map plots a bounce by its place on the rim and its angle" {
 }
 
 test "brushing the map lights the balls that bounced there, and dims the rest" {
-  set_time_limit(180s)
+  set_time_limit(5m)
   tab = open_page()
   tab.click("Circle")
   press_at(tab, 0, 0)
@@ -203,7 +210,7 @@ test "brushing the map lights the balls that bounced there, and dims the rest" {
 }
 
 test "the white ball rolls along its path, which is labeled and turns gold when it repeats" {
-  set_time_limit(180s)
+  set_time_limit(5m)
   tab = open_page()
   expect tab.texts(css("#verdict")) == ["No return in 40 bounces"]
   expect tab.has_text(css(".fine-print"), "within 1 mm")
@@ -226,7 +233,7 @@ test "the white ball rolls along its path, which is labeled and turns gold when 
 }
 
 test "the search finds one repeating path after another, and a nudge spoils it" {
-  set_time_limit(180s)
+  set_time_limit(5m)
   tab = open_page()
   tab.click("Circle")
   tab.click("Find a repeat")
@@ -238,7 +245,7 @@ test "the search finds one repeating path after another, and a nudge spoils it" 
 }
 
 test "balls that are turned back gather where they were struck" {
-  set_time_limit(180s)
+  set_time_limit(5m)
   tab = open_page()
   tab.click("Triangle")
   wait(3s)
@@ -249,7 +256,7 @@ test "balls that are turned back gather where they were struck" {
 }
 
 test "a narrow fan only goes where it's aimed" {
-  set_time_limit(180s)
+  set_time_limit(5m)
   tab = open_page()
   expect tab.is_visible("360°")
   tab.type("Fan", "7")

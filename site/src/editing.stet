@@ -23,22 +23,22 @@ pub type Handle =
   | center(kind: Kind, index: Size)
   | edge(kind: Kind, index: Size)
 
-fn discs(setup: Setup, kind: Kind) -> edit List<Disc> {
+pub fn discs(setup: Setup, kind: Kind) -> edit List<Disc> {
   if kind == :post { setup.posts } else { setup.pockets }
 }
 
 // Later handles lie on top of earlier ones.
 pub fn handles(setup: Setup) -> List<Handle> {
   var found = List<Handle>()
+  for kind in Kind.all {
+    for index in 0..discs(setup, kind).size {
+      found.extend([:center(kind, index), :edge(kind, index)])
+    }
+  }
+
   for index, side in setup.outline.sides {
     found.push(:cushion(index))
     if side.joint is :corner(_) { found.push(:corner(index)) }
-  }
-
-  for kind in Kind.all {
-    for index in 0..discs(setup, kind).size {
-      found.extend([:edge(kind, index), :center(kind, index)])
-    }
   }
 
   found + [Handle.aim, Handle.striker]

@@ -3,7 +3,7 @@ import math { tau }
 import shading { Vec2, direction, vec2 }
 import ./cushion { Cushion }
 
-const samples_per_cushion = 16
+const point_count = 192
 
 // How a cushion meets the next. A smooth joint lies on the line between their controls, at this
 // fraction of the way, so the two run together without a kink however they're bent.
@@ -53,9 +53,8 @@ pub fn Outline.cushions(self) -> List<Cushion> { List.filled_by(@sides.size, k =
 
 // Points all the way around, close enough together to be joined by straight lines.
 pub fn Outline.points(self) -> List<Vec2> {
-  @cushions().flat_map(
-    cushion => List.filled_by(samples_per_cushion, k => cushion.point(F32(k) / samples_per_cushion))
-  )
+  count = point_count / @sides.size
+  @cushions().flat_map(cushion => List.filled_by(count, k => cushion.point(F32(k) / F32(count))))
 }
 
 // Brings the middle of a cushion to a point.

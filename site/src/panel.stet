@@ -44,6 +44,7 @@ pub view WhiteBall() {
 fn describe(verdict: Verdict) -> Text {
   match verdict {
     :repeating(period) => "Repeating after {period.with_noun("bounce", "bounces")}"
+    :pocketed(0) => "Straight into a pocket"
     :pocketed(bounces) => "Pocketed after {bounces.with_noun("bounce", "bounces")}"
     :open => "No return in {path.longest_period} bounces"
   }

@@ -14,7 +14,7 @@ pub table Scene | title: Str | pace_notch: Int | trail_notch: Int | stay: Durati
   lens          | "Lens"     | 0               | 0                | 16s
   triangle      | "Triangle" | 0               | -1               | 18s
   pebble        | "Pebble"   | 3               | 5                | 30s
-  stadium       | "Stadium"  | 2               | 5                | 24s
+  stadium       | "Stadium"  | 2               | 3                | 24s
   post          | "Post"     | 0               | 0                | 18s
   pool          | "Pool"     | 1               | -1               | 24s
 }
@@ -22,11 +22,11 @@ pub table Scene | title: Str | pace_notch: Int | trail_notch: Int | stay: Durati
 pub table caption(scene: Scene) -> Str {
   :oval     => "Struck from one focus of an ellipse, every ball meets the others at the second."
   :circle   => "Off center, the ring folds over, and the folds draw the curves that light makes in a cup."
-  :weave    => "A narrow fan that passes between the foci never leaves a hyperbola."
+  :weave    => "A narrow fan that passes between the foci weaves the outline of a hyperbola."
   :lens     => "Two parabolas share a focus. They turn a ring into straight lines, and back."
   :triangle => "Flat cushions never bend the ring. They only fold it up like a kaleidoscope."
   :pebble   => "Bend the oval a little, and the map breaks into calm islands in a chaotic sea."
-  :stadium  => "These balls start within one degree of each other. It makes no difference for long."
+  :stadium  => "These balls start within a tenth of a degree of each other, and soon they're everywhere."
   :post     => "One round post is enough to scatter a square table into chaos."
   :pool     => "Each ball finds a pocket in the end, or a path that misses them all."
 }
@@ -40,7 +40,7 @@ pub fn Scene.setup(self) -> Setup {
     :lens => Setup { outline: lens(), striker: Vec2.zero() }
     :triangle => Setup { outline: triangle(), striker: vec2(0, 0.36) }
     :pebble => Setup { outline: pebble(), striker: vec2(-0.2, 0.35) }
-    :stadium => Setup { outline: stadium(), striker: vec2(-0.6, 0.1), aim: -0.5, spread: pi / 180 }
+    :stadium => Setup { outline: stadium(), striker: vec2(-0.6, 0.1), aim: -0.5, spread: pi / 1800 }
     :post => Setup { outline: box(1.1, 1.1), posts: [disc(0, 0, 0.36)], striker: vec2(-0.73, 0.73) }
     :pool => pool()
   }

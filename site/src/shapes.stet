@@ -5,7 +5,9 @@ import graphics as g
 import shading { Rgb, Vec2, smoothstep, vec2 }
 
 pub data Dot { at: Vec2, color: Rgb }
-pub data Line { start: Vec2, end: Vec2, color: Rgb }
+
+// A stroke is this much as bright at its start as at its end.
+pub data Line { start: Vec2, end: Vec2, color: Rgb, start_strength: F32 = 1 }
 
 // What a corner hands on to its pixels. `offset` runs from -1 to 1 across the shape.
 data Paint { color: Rgb, offset: Vec2 }
@@ -35,7 +37,7 @@ pub fn draw_lines(edit pass: g.RenderPass, count: u32, line: pure fn(Size) -> Li
     1,
     :add,
     (k, _) => {
-      Line { start, end, color } = line(k / 2)
+      Line { start, end, color, .. } = line(k / 2)
       if start == end { return none }
 
       // A slanting line has fewer pixels for its length, so each of them gets more light.
@@ -72,10 +74,11 @@ pub fn draw_strokes(edit pass: g.RenderPass, count: u32, radius: F32, line: pure
     1,
     :add,
     (k, _) => {
-      Line { start, end, color } = line(k / 6)
+      Line { start, end, color, start_strength } = line(k / 6)
       offset = corner(k)
       aside = (end - start).normalize_or_zero().perpendicular() * (offset.y * radius)
-      (camera.project(start.mix(end, offset.x / 2 + 0.5) + aside), Paint { color, offset })
+      (at, strength) = if offset.x < 0 { (start, start_strength) } else { (end, F32(1)) }
+      (camera.project(at + aside), Paint { color: color * strength, offset })
     },
     (_, paint, _) => paint.color.with_alpha(1 - paint.offset.y.abs()),
   )

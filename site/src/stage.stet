@@ -1,12 +1,13 @@
 // The picture of the table, with the handles that lie over it and the tools that act on it.
 import browser
-import shading { Vec2 }
+import shading { Vec2, vec2 }
 import ./editing { Handle, Kind }
 import ./framing { Framing }
 import ./keys
 import ./outline
 import ./play
 import ./session
+import ./tally { Place }
 
 // How far an arrow key moves a handle, in meters.
 const nudge: F32 = 0.02
@@ -130,6 +131,13 @@ view Handles() {
         "+"
       </span>
     }
+    for k, pocket in session.setup.pockets key k {
+      beside = pocket.center - direction_from_middle(pocket.center) * (pocket.radius + 0.1)
+      at = framing.fraction_of(beside) * 100
+      <span class="held" style.left="{at.x}%" style.top="{at.y}%">
+        {play.tally.at(Place(k + 1)).with_commas()}
+      </span>
+    }
     for k, handle in editing.handles(session.setup) key k {
       at = framing.fraction_of(editing.position(session.setup, handle)) * 100
       <button
@@ -137,6 +145,7 @@ view Handles() {
         aria-label={name_of(handle)}
         style.left="{at.x}%"
         style.top="{at.y}%"
+        style.min-width="{diameter_of(handle) / framing.shown.x * 100}%"
         style.rotate="{if handle == :aim { session.setup.aim } else { 0 }}rad"
         on.pointerdown={@pressed_handle = handle}
         on.keydown={press_key(handle, event)}
@@ -145,6 +154,18 @@ view Handles() {
       </button>
     }
   </div>
+}
+
+// A pocket's count is written on the side where there's cloth. It goes below one that's near the
+// middle.
+fn direction_from_middle(point: Vec2) -> Vec2 {
+  if point.length() < 0.3 { vec2(0, -1) } else { point / point.length() }
+}
+
+// A post or a pocket can be picked up anywhere.
+fn diameter_of(handle: Handle) -> F32 {
+  :center(kind, index) = handle else return 0
+  (editing.discs(session.setup, kind).get(index)?.radius else 0) * 2
 }
 
 table class_of(handle: Handle) -> Literal {

@@ -69,13 +69,14 @@ pub fn World.draw_table(self, canvas: HTMLCanvasElement, trail_length: F32) {
   furniture = @furniture
   frame.render_to_screen(black, (edit pass) => {
     pass.camera = view.camera
-    pass.fill(
-      pixel => furniture.color_at(pixel.position_2d(), view.pixel)
-        + light.develop((balls.sample(pixel.uv) + glow.sample(pixel.uv)).rgb())
+    pass.fill(pixel => furniture.color_at(pixel.position_2d(), view.pixel))
+    furniture.draw_discs(edit pass, view)
+    pass.fill_with_alpha(
+      :add,
+      pixel => light.develop((balls.sample(pixel.uv) + glow.sample(pixel.uv)).rgb()).opaque(),
     )
     @track.draw_path(edit pass, view)
     if @preview is none { white_ball.draw_ball(edit pass, @shot) }
-    furniture.draw_discs(edit pass, view)
   })
 }
 
@@ -104,6 +105,7 @@ fn World.gather_light(self, edit frame: g.Frame, view: Framing, trail_length: F3
     pass.camera = view.camera
     pass.fill(pixel => trails.load(pixel.column(), pixel.row()).rgb())
     swarm.draw_balls(edit pass, @shot, @palette, view)
+    swarm.draw_beads(edit pass, @shot, @palette.for_beads(), view)
   })
 }
 
