@@ -1,3 +1,4 @@
+import math { tau }
 import shading { direction, vec2 }
 import ./scenes { Scene }
 
@@ -39,4 +40,29 @@ test "the brush lights just the balls that bounced under it, and they stay lit" 
   expect 11_900 < shot.members.items().count(member => member.is_lit) < 12_100
   shot.put_out_lights()
   expect not shot.members.items().any(member => member.is_lit)
+}
+
+// These tables are simple enough to say in a formula how far outside them a point is.
+fn distance_outside(scene: Scene, x: F64, y: F64) -> F64 {
+  match scene {
+    :stadium => max(x.abs() - 0.72, 0).hypot(y) - 0.84
+    :post => max(max(x.abs(), y.abs()) - 1.1, 0.36 - x.hypot(y))
+    :triangle => max(y - 1.08, x.abs() * 0.8660254 - (y + 1.08) * 0.5)
+    else => panic("there's no formula for this table")
+  }
+}
+
+test "over millions of bounces, no ball gets out, falls behind the clock or changes speed" {
+  set_time_limit(5m)
+  scene = each(Scene.stadium, Scene.post, Scene.triangle)
+  var shot = Shot.strike(Setup { ..scene.setup(), spread: tau })
+  for _ in 0..12 {
+    shot.advance(2_000_000)
+    for member in shot.members.items() {
+      (ball, end) = (member.ball, member.ball.target().to_f64())
+      expect distance_outside(scene, end.x, end.y) < 0.000002
+      expect ball.is_rolling() and ball.leg.start <= shot.now < ball.leg.end()
+      expect ball.heading.length().is_near(1, 0.000001)
+    }
+  }
 }
