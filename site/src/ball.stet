@@ -20,7 +20,10 @@ pub type Ball {
   pub readonly place: Place = on_table,
 }
 
-pub fn Ball.strike(course: Course, from: Vec2, heading: Vec2, now: Tick = 0) -> Ball {
+// The length of `toward` makes no difference. That matters because a GPU's sines and cosines are
+// rough enough to put a ball inside a post.
+pub fn Ball.strike(course: Course, from: Vec2, toward: Vec2, now: Tick = 0) -> Ball {
+  heading = toward / toward.length()
   hit = course.first_hit(from, heading)
   Ball { from, heading, leg: Leg.starting(now, to_ticks(hit.distance)), hit }
 }

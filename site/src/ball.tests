@@ -85,3 +85,8 @@ test "a ball that's turned back retraces its path, unless it's in a pocket" {
   turned.turn_back(course, 1_000_000)
   expect turned == sunk
 }
+
+test "a ball's speed doesn't depend on the length of the direction that it's struck in" {
+  ball = after(square(), Vec2.zero(), vec2(0.8, 0.6) * 1.001, 1_000_000)
+  expect is_at(ball.position(1_000_000), 0.8, 0.6)
+}
