@@ -89,7 +89,7 @@ pub fn Outline.foci(self) -> List<Vec2> {
 pub fn letter(index: Size) -> Text { "{Char(u8(65 + index))}" }
 
 // How far the points reach from the origin along each axis.
-pub fn extent(points: [Vec2]) -> Vec2 {
+fn extent(points: [Vec2]) -> Vec2 {
   var reach = Vec2.zero()
   for point in points { reach = reach.max(point.abs()) }
   reach

@@ -2,7 +2,7 @@
 //
 // They're drawn as one long list of corners, which is far quicker than an instance for each shape.
 import graphics as g
-import shading { Rgb, Vec2, smoothstep, vec2 }
+import shading { Rgb, Vec2, gray, smoothstep, vec2 }
 
 pub data Dot { at: Vec2, color: Rgb }
 
@@ -11,6 +11,9 @@ pub data Line { start: Vec2, end: Vec2, color: Rgb, start_strength: F32 = 1 }
 
 // What a corner hands on to its pixels. `offset` runs from -1 to 1 across the shape.
 data Paint { color: Rgb, offset: Vec2 }
+
+// With more light than this in each, a crowd on one pixel could overflow its 16 bits.
+const brightest_speck = gray(4)
 
 // Each speck is one pixel.
 pub fn draw_specks(edit pass: g.RenderPass, count: u32, speck: pure fn(Size) -> Dot?) {
@@ -22,7 +25,7 @@ pub fn draw_specks(edit pass: g.RenderPass, count: u32, speck: pure fn(Size) -> 
     :add,
     (k, _) => {
       Dot { at, color } = try speck(k)
-      (camera.project(at), color)
+      (camera.project(at), color.min(brightest_speck))
     },
     (_, color, _) => color.opaque(),
   )

@@ -54,10 +54,16 @@ pub fn World.show_preview(edit self, setup: Setup) {
 // one starts afresh.
 pub fn World.brush(edit self, stroke: [Vec2], lit_count: Int) {
   @is_repainted = stroke.first() != @patch.stroke.first() or stroke.size < @patch.stroke.size
-  if @is_repainted { @shot.put_out_lights() }
+  if @is_repainted {
+    @shot.put_out_lights()
+    @palette = palette.plain
+  }
+
   if stroke != @patch.stroke { @patch = Patch(stroke) }
-  if not stroke.is_empty() { @shot.light_up(@patch) }
-  @palette = if stroke.is_empty() { palette.plain } else { palette.brushed(lit_count) }
+  if stroke.is_empty() { return }
+
+  @shot.light_up(@patch)
+  @palette = @palette.brushed(lit_count)
 }
 
 // A trail fades to about a third over `trail_length` meters.
