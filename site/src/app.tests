@@ -171,6 +171,9 @@ test "the map plots a bounce by its place on the rim and its angle" {
   tab = open_page()
   tab.click("Post")
   expect tab.texts(css(".rim span")) == ["A", "B", "C", "D", "1"]
+  (map, label) = (tab.bounding_box(css("#map")), tab.bounding_box(css(".rim span", text: "1")))
+  expect ((label.x - map.x) / map.width).is_near(8.8 / 11.062, 0.005)
+
   rim = (4.4 + 1.616) / 11.062
   watch(tab, 1)
   expect map_light(tab, rim, -30) < 45
@@ -207,6 +210,9 @@ test "brushing the map lights the balls that bounced there, and dims the rest" {
   tab.click("Clear the brush")
   watch(tab, 1)
   expect light_near(tab, 0, 0.74) > 220 and map_light(tab, 0.3125, 7.2) < 45
+
+  // Nothing was drawn as the balls bounced, so this is the layer that has each one's latest bounce.
+  expect map_light(tab, 0.56, 0) > 150
 }
 
 test "the white ball rolls along its path, which is labeled and turns gold when it repeats" {
@@ -294,4 +300,60 @@ test "the keyboard's shortcuts work, and the help lists them" {
   expect tab.has_text(role(:dialog), "Turn back")
   tab.click("Close")
   expect not tab.is_visible(role(:dialog))
+}
+
+// A bead is struck every 2.25°, and one of them goes 4.68° below the x axis.
+test "beads stand out from the crowd, with tails behind them" {
+  set_time_limit(5m)
+  tab = open_page()
+  wait(frame * 7)
+  watch(tab, 1)
+  (bead, gap) = (F64(4.68).to_radians(), F64(5.8).to_radians())
+  expect light_near(tab, 1.95 * bead.cos() - 1.041, 1.95 * bead.sin()) > 130
+  expect light_near(tab, 1.95 * gap.cos() - 1.041, 1.95 * gap.sin()) < 110
+  expect light_near(tab, 2.008 * bead.cos() - 1.041, 2.008 * bead.sin()) > 230
+}
+
+test "short trails fade away, and long ones last" {
+  set_time_limit(5m)
+  (notch, lasts) = each(("-6", false), ("2", true))
+  tab = open_page()
+  tab.click("Circle")
+  press_at(tab, 0, 0)
+  tab.type("Trails", notch)
+  watch(tab, 4)
+  expect is_bare_cloth(table_color(tab, 0.15, 0.15)) != lasts
+}
+
+// From the middle of the circle, every ball meets the cushion squarely.
+test "the map follows a drag before the shot is struck" {
+  set_time_limit(5m)
+  tab = open_page()
+  tab.click("Circle")
+  point_at(tab, 0, 0)
+  tab.pointer_down()
+  watch(tab, 1)
+  expect map_light(tab, 0.56, 0) > 150 and map_light(tab, 0.56, 20) < 45
+  expect counts(tab)[2] == "0.0 m"
+}
+
+test "on a phone, the page fits and a finger bends a cushion" {
+  set_time_limit(5m)
+  tab = open_page()
+  tab.resize(390, 800)
+  expect not tab.overflows_horizontally(css("html"))
+  handle = tab.bounding_box("Cushion G")
+  stage = tab.bounding_box(css(".stage"))
+  (x, y) = (handle.x + handle.width / 2 - stage.x, handle.y + handle.height / 2 - stage.y)
+  tab.finger_down(css(".stage"), x, y)
+  tab.finger_move(css(".stage"), x, y - 0.3 * 390 / 3.5)
+  tab.finger_up()
+  watch(tab, 1)
+  expect is_wood(table_color(tab, 0, 0.82))
+}
+
+test "pressing things at random breaks nothing" {
+  set_time_limit(5m)
+  tab = open_page()
+  tab.run_random_steps(40)
 }
