@@ -311,7 +311,10 @@ test "beads stand out from the crowd, with tails behind them" {
   (bead, gap) = (F64(4.68).to_radians(), F64(5.8).to_radians())
   expect light_near(tab, 1.95 * bead.cos() - 1.041, 1.95 * bead.sin()) > 130
   expect light_near(tab, 1.95 * gap.cos() - 1.041, 1.95 * gap.sin()) < 110
-  expect light_near(tab, 2.008 * bead.cos() - 1.041, 2.008 * bead.sin()) > 230
+
+  // The bead itself sticks out in front of the ring.
+  expect brightness(table_color(tab, 2.007 * bead.cos() - 1.041, 2.007 * bead.sin())) > 150
+  expect brightness(table_color(tab, 2.007 * gap.cos() - 1.041, 2.007 * gap.sin())) < 110
 }
 
 test "short trails fade away, and long ones last" {
