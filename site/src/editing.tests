@@ -79,10 +79,6 @@ test "however a table is reshaped, no ball crosses a cushion" (scene: Scene, str
   course = setup.course()
   referee = Referee(course)
   for k in 0..8 {
-    var ball = Ball.strike(course, setup.striker, direction(F32(k)))
-    for _ in 0..12 {
-      expect referee.allows(ball)
-      ball.skip(course, 1)
-    }
+    expect referee.objection(Ball.strike(course, setup.striker, direction(F32(k))), 12) is none
   }
 }
