@@ -2,8 +2,8 @@
 import math { pi }
 import shading { Vec2, vec2 }
 import ./course { Course, Hit }
-import ./tally { Place, on_table }
-import ./timetable { Leg, Tick, last_tick, to_meters, to_ticks }
+import ./journey { Journey }
+import ./timetable { Tick, last_tick, to_meters, to_ticks }
 
 // A ball that has more bounces due than this, as in a sharp corner, waits at the cushion and makes
 // up the rest in the next step.
@@ -14,40 +14,57 @@ pub const most_bounces_a_step = 64
 pub type Ball {
   pub readonly from: Vec2,
   pub readonly heading: Vec2,
-  pub readonly leg: Leg,
+  pub readonly journey: Journey,
   hit: Hit,
   pub readonly mark: Vec2? = none,
-  pub readonly place: Place = on_table,
 }
 
 // The length of `toward` makes no difference. That matters because a GPU's sines and cosines are
 // rough enough to put a ball inside a post.
-pub fn Ball.strike(course: Course, from: Vec2, toward: Vec2, now: Tick = 0) -> Ball {
+pub fn Ball.strike(course: Course, from: Vec2, toward: Vec2) -> Ball {
+  claim result.is_rolling() and result.journey.leg.start == 0
+
   heading = toward / toward.length()
   hit = course.first_hit(from, heading)
-  Ball { from, heading, leg: Leg.starting(now, to_ticks(hit.distance)), hit }
+  Ball { from, heading, journey: Journey(to_ticks(hit.distance)), hit }
 }
 
-pub fn Ball.position(self, now: Tick) -> Vec2 { @from + @heading * to_meters(@leg.covered(now)) }
+pub fn Ball.position(self, now: Tick) -> Vec2 {
+  @from + @heading * to_meters(@journey.leg.covered(now))
+}
 
 // Where this leg ends.
-pub fn Ball.target(self) -> Vec2 { @from + @heading * to_meters(@leg.length) }
+pub fn Ball.target(self) -> Vec2 { @from + @heading * to_meters(@journey.leg.length) }
 
-pub fn Ball.is_rolling(self) -> Bool { @place == on_table }
+pub fn Ball.is_rolling(self) -> Bool { @journey.is_rolling() }
 
 // Makes the bounces that are due by now.
 pub fn Ball.roll(edit self, course: Course, now: Tick, most_bounces: Size = most_bounces_a_step) {
-  for _ in 0..most_bounces {
-    if not @is_rolling() or @leg.end() > now { return }
+  // A pocketed ball stays just as it is, and so does one that's still on its way.
+  claim if not old @journey.is_due(now) { identical(self, old self) }
 
-    @place = @hit.place
+  // It never gets ahead of the clock, and is only left behind if it has used up all its bounces.
+  claim if old @journey.leg.start <= now { @journey.leg.start <= now }
+  claim if @journey.is_due(now) { Journey.turn.calls.size == most_bounces }
+
+  // It finishes each leg, and starts the next at that very tick.
+  claim before Journey.turn(turning, time, _) { turning.is_due(time) }
+  claim never uses Journey.new
+  claim if old @journey.is_due(now) and most_bounces == 1 and @is_rolling() {
+    @journey.leg.start == old @journey.leg.end()
+  }
+
+  for _ in 0..most_bounces {
+    if not @journey.is_due(now) { return }
+
+    @journey.fall(now, @hit.place)
     if not @is_rolling() { return }
 
     (@from, @heading) = (@target(), reflect(@heading, @hit.normal))
     lean = @heading.cross(@hit.normal).atan2(@heading.dot(@hit.normal))
     @mark = vec2(@hit.rim, 0.5 - lean / pi)
     @hit = course.first_hit(@from, @heading)
-    @leg = @leg.next(to_ticks(@hit.distance))
+    @journey.turn(now, to_ticks(@hit.distance))
   }
 }
 
@@ -56,11 +73,19 @@ pub fn Ball.skip(edit self, course: Course, bounces: Size) { @roll(course, last_
 
 // Sends the ball back the way that it came, from where it is now.
 pub fn Ball.turn_back(edit self, course: Course, now: Tick) {
-  if not @is_rolling() { return }
-  self = Ball {
-    ..Ball.strike(course, @position(now), -@heading, min(now, @leg.end())),
-    mark: @mark,
+  claim if not old @is_rolling() { identical(self, old self) }
+
+  // It sets out from where it was, and has neither lost nor gained any time.
+  claim if old @is_rolling() {
+    @is_rolling()
+      and identical(@from, old @position(now))
+      and @journey.leg.start - old @journey.leg.start == old @journey.leg.covered(now)
   }
+
+  if not @is_rolling() { return }
+  (@from, @heading) = (@position(now), -@heading)
+  @hit = course.first_hit(@from, @heading)
+  @journey.turn(now, to_ticks(@hit.distance))
 }
 
 // The heading is scaled again at each bounce, so that rounding never builds up in its length.

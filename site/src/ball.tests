@@ -38,7 +38,7 @@ test "a ball falls into the pocket that it reaches, and stays there" {
   ])
   expect after(course, Vec2.zero(), vec2(1, 0), 2_399_000).is_rolling()
   sunk = after(course, Vec2.zero(), vec2(1, 0), 9_000_000)
-  expect sunk.place == 2 and is_at(sunk.position(9_000_000), -0.4, 0)
+  expect sunk.journey.place == 2 and is_at(sunk.position(9_000_000), -0.4, 0)
 }
 
 test "a pocket that's just behind a ball doesn't take it" {

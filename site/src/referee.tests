@@ -42,9 +42,9 @@ pub fn sight(ball: Ball) -> Sighting {
     from: ball.from,
     heading: ball.heading,
     to: ball.target(),
-    start: ball.leg.start,
-    length: ball.leg.length,
-    place: ball.place,
+    start: ball.journey.leg.start,
+    length: ball.journey.leg.length,
+    place: ball.journey.place,
   }
 }
 

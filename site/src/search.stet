@@ -55,7 +55,7 @@ fn with_period(setup: Setup, period: Size) -> Setup? {
 // A path that runs right into a corner is passed over, since its two bounces there look like one.
 fn repeats_clearly(path: Path, period: Size) -> Bool {
   path.verdict == :repeating(period)
-    and path.legs[1..=period].all(ball => ball.leg.length > ticks_per_meter / 50)
+    and path.legs[1..=period].all(ball => ball.journey.leg.length > ticks_per_meter / 50)
 }
 
 // The directions that come nearer to repeating than their neighbors do, with the nearest first.

@@ -23,7 +23,7 @@ test "on every table a path is found, and it does come back when it's rolled by 
 
   course = found.course()
   var ball = Ball.strike(course, found.striker, direction(found.aim))
-  ball.roll(course, path.legs[period + 1].leg.start)
+  ball.roll(course, path.legs[period + 1].journey.leg.start)
   expect (ball.from - path.legs[1].from).length() <= 0.001
   expect (ball.heading - path.legs[1].heading).length() <= F32(0.1).to_radians()
 }

@@ -3,6 +3,7 @@ import gpu
 import shading { Vec2, exp }
 import ./ball { Ball }
 import ./course { Course }
+import ./journey { Journey }
 import ./patch { Patch }
 import ./setup { Setup }
 import ./tally { Place, shot_size }
@@ -35,6 +36,8 @@ pub type Shot {
   claim @members.size == shot_size
 
 pub fn Shot.strike(setup: Setup) -> Shot {
+  claim result.now == 0
+
   (course, fan) = (setup.course(), setup.fan())
   members = gpu.Buffer.filled_by(shot_size, k => {
     tint = F32(k) / shot_size
@@ -47,21 +50,34 @@ pub fn Shot.strike(setup: Setup) -> Shot {
 }
 
 pub fn Shot.advance(edit self, ticks: u32) {
+  claim @before == old @now and @now == min(old @now + ticks, last_tick)
+
   (@before, @now) = (@now, min(@now + ticks, last_tick))
   (course, before, now) = (@course, @before, @now)
   @members.each((_, edit member) => member.roll(course, before, now))
 }
 
+// No proof can follow a GPU's loop that has floats, so the claims about a step are made for one
+// ball.
 fn Member.roll(edit self, course: Course, before: Tick, now: Tick) {
-  leg = @ball.leg
+  claim if not old @ball.is_rolling() { identical(@ball, old @ball) }
+  claim if old @ball.journey.leg.start <= now { @ball.journey.leg.start <= now }
+  claim if @ball.journey.is_due(now) { Journey.turn.calls.size >= 64 }
+
+  // This is where it's drawn.
+  claim identical(@rebound.end, @ball.position(now))
+
+  leg = @ball.journey.leg
   @approach = Stretch { start: @ball.position(before), end: @ball.position(now) }
   @ball.roll(course, now)
   end = @ball.position(now)
-  @has_bounced = @ball.leg != leg
+  @has_bounced = @ball.journey.leg != leg
   @rebound = Stretch { start: if @has_bounced { @ball.from } else { end }, end }
 }
 
 pub fn Shot.turn_back(edit self) {
+  claim @now == old @now
+
   (course, now) = (@course, @now)
   @members.each((_, edit member) => member.ball.turn_back(course, now))
 }
@@ -86,7 +102,7 @@ pub fn Shot.fade_over(self, meters: F32) -> F32 {
 // Where each ball is at this moment, for the page to read back and count.
 pub fn Shot.places(self) -> gpu.Buffer<Place> {
   members = @members
-  gpu.Buffer.filled_by(shot_size, k => members.items()[k].ball.place)
+  gpu.Buffer.filled_by(shot_size, k => members.items()[k].ball.journey.place)
 }
 
 pub fn Shot.lit_count(self) -> gpu.Value<u32> {

@@ -61,7 +61,7 @@ test "over millions of bounces, no ball gets out, falls behind the clock or chan
     for member in shot.members.items() {
       (ball, end) = (member.ball, member.ball.target().to_f64())
       expect distance_outside(scene, end.x, end.y) < 0.000002
-      expect ball.is_rolling() and ball.leg.start <= shot.now < ball.leg.end()
+      expect ball.is_rolling() and ball.journey.leg.start <= shot.now < ball.journey.leg.end()
       expect ball.heading.length().is_near(1, 0.000001)
     }
   }

@@ -45,7 +45,7 @@ pub fn draw_balls(edit pass: g.RenderPass, shot: Shot, palette: Palette, view: F
     member = members.items()[k]
     color = palette.color_of(member) * (0.000004 / view.pixel.powi(2))
     if member.ball.is_rolling() { return shapes.Dot { at: member.rebound.end, color } }
-    pocket = try pockets.get(Int(member.ball.place) - 1)
+    pocket = try pockets.get(Int(member.ball.journey.place) - 1)
     shapes.Dot { at: place_in_pocket(member, pocket, random(k), now), color }
   })
 }
@@ -54,7 +54,7 @@ pub fn draw_balls(edit pass: g.RenderPass, shot: Shot, palette: Palette, view: F
 // colors. `depth` is from 0 to 1.
 fn place_in_pocket(member: Member, pocket: Disc, depth: F32, now: Tick) -> Vec2 {
   rest = pocket.center + direction(member.tint * tau * 12) * (pocket.radius * 0.8 * depth.sqrt())
-  since_falling = F32(now - member.ball.leg.end()) / ticks_per_meter
+  since_falling = F32(now - member.ball.journey.leg.end()) / ticks_per_meter
   member.rebound.end.mix(rest, 1 - exp(-since_falling / pocket.radius))
 }
 
