@@ -189,6 +189,24 @@ pub fn Referee.allows_bounce(self, before: Sighting, after: Sighting) -> Bool {
     })
 }
 
+// Whether a ball that was on the leg `before` may be on `after` by now. If it has bounced more than
+// once since, only the last leg can be judged.
+pub fn Referee.allows_step(self, before: Sighting, after: Sighting, now: Int) -> Bool {
+  end = before.start + before.length
+  if before.place != on_table or now < end { return after == before }
+  if after.start == before.start or after.start == end and after.place == on_table {
+    return @allows_bounce(before, after) and @allows(after)
+  }
+
+  after.start >= end and @allows(after)
+}
+
+// Whether a ball is rolling on the leg that it should be on by now, or has had the time to fall.
+pub fn Sighting.is_on_time(self, now: Int) -> Bool {
+  end = @start + @length
+  if @place == on_table { @start <= now < end } else { end <= now }
+}
+
 // Follows a ball for this many bounces, and returns the first leg that it objects to.
 pub fn Referee.objection(self, take ball: Ball, bounces: Size) -> Sighting? {
   for _ in 0..bounces {
@@ -262,4 +280,14 @@ test "the referee objects to the wrong pocket, a bounce off a pocket, and a ball
 
   bounced = Sighting { ..before, from: before.to, heading: -before.heading, start: before.length }
   expect not referee.allows_bounce(before, bounced)
+}
+
+test "the referee objects to a ball that's early or late" {
+  (before, after) = two_legs(:oval, vec2(0, 0), vec2(1, 0))
+  referee = referee_of(:oval)
+  expect before.is_on_time(1_499_000) and not before.is_on_time(1_501_000)
+  expect after.is_on_time(1_501_000) and not after.is_on_time(1_499_000)
+  expect referee.allows_step(before, after, 1_501_000)
+  expect not referee.allows_step(before, after, 1_499_000)
+  expect not referee.allows_step(before, Sighting { ..after, start: after.start - 1 }, 1_501_000)
 }

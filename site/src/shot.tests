@@ -1,6 +1,10 @@
 import math { tau }
 import shading { direction, vec2 }
+import ./disc { Disc }
+import ./editing
+import ./referee { Referee, Sighting, sight }
 import ./scenes { Scene }
+import ./tally { Tally }
 
 test "all hundred thousand balls meet at the oval's other focus" {
   setup = Scene.oval.setup()
@@ -64,5 +68,107 @@ test "over millions of bounces, no ball gets out, falls behind the clock or chan
       expect ball.is_rolling() and ball.journey.leg.start <= shot.now < ball.journey.leg.end()
       expect ball.heading.length().is_near(1, 0.000001)
     }
+  }
+}
+
+fn sightings(shot: Shot) -> List<Sighting> {
+  shot.members.items().map(member => sight(member.ball))
+}
+
+// The referee follows one ball in 200, and the checks that are quick are made on them all.
+fn advance_by_the_rules(edit shot: Shot, ticks: u32) {
+  (referee, earlier) = (Referee(shot.course), sightings(shot))
+  places = shot.members.items().map(member => member.rebound.end)
+  shot.advance(ticks)
+  for k, member in shot.members.items() {
+    (before, after) = (earlier[k], sight(member.ball))
+    expect after.is_on_time(shot.now)
+    if k % 200 == 0 { expect referee.allows_step(before, after, shot.now) }
+
+    moved = (member.rebound.end - places[k]).length() * 1e6
+    if before.place != 0 {
+      expect after == before
+    } else if after.place != 0 {
+      expect shot.course.pockets[Int(after.place) - 1].distance_to(after.to).abs() < 0.00001
+    } else if after.start == before.start {
+      expect moved.is_near(F32(ticks), 2)
+    } else {
+      expect moved < F32(ticks) + 2
+    }
+  }
+}
+
+// It has a dent, a lopsided bulge, a post that's half in a cushion, and pockets of both kinds.
+fn reshaped_oval() -> Setup {
+  var setup = Scene.oval.setup()
+  editing.drag(edit setup, :cushion(2), vec2(0.1, -0.4))
+  editing.drag(edit setup, :cushion(5), vec2(1.3, 0.95))
+  for (kind, x, y) in [
+    (editing.Kind.post, 0.5, 0.2),
+    (:post, -1, 0.72),
+    (:pocket, 1.45, 0),
+    (:pocket, -0.3, 0.4),
+  ] {
+    expect editing.add(edit setup, kind, vec2(F32(x), F32(y))) is not none
+  }
+
+  setup
+}
+
+test "a whole shot keeps the rules among pockets and on a reshaped table, and when turned back" {
+  set_time_limit(5m)
+  var shot = Shot.strike(each(Scene.pool.setup(), reshaped_oval()))
+  for step in 1..=9 {
+    advance_by_the_rules(edit shot, if step % 2 == 0 { 16_667 } else { 1_500_000 })
+    if step % 3 == 0 { shot.turn_back() }
+  }
+
+  (tally, seen) = (Tally.of(shot.places().items()), sightings(shot))
+  for place in 0..=shot.course.pockets.size {
+    expect 1000 < tally.at(Place(place)) == seen.count(ball => ball.place == Place(place))
+  }
+}
+
+test "on an orderly table, every ball that's turned back comes home at the same time" {
+  set_time_limit(5m)
+  setup = each(Scene.circle, Scene.triangle).setup()
+  var shot = Shot.strike(setup)
+  shot.advance(4_000_000)
+  shot.turn_back()
+  shot.advance(4_000_000)
+  expect shot.members.items().all(member => (member.rebound.end - setup.striker).length() < 0.001)
+}
+
+// A narrow fan, which goes deep into the crack between a post and the cushion below it.
+fn into_a_crack(gap: F32) -> Setup {
+  Setup {
+    ..Scene.post.setup(),
+    posts: [Disc { center: vec2(0.3, 0.74 - gap), radius: 0.36 }],
+    striker: vec2(-0.7, 1.08),
+    aim: 0.02,
+    spread: 0.00175,
+  }
+}
+
+test "balls that fall behind where a post touches a cushion catch up, and lose no distance" {
+  set_time_limit(5m)
+  setup = Setup { ..into_a_crack(0), spread: 0.175 }
+  var shot = Shot.strike(setup)
+  struck = shot.members.items().map(member => member.ball)
+  shot.advance(1_050_000)
+  late = List
+    .filled_by(shot_size, k => k)
+    .filter(k => not sight(shot.members.items()[k].ball).is_on_time(shot.now))
+  expect late.size > 100
+
+  for _ in 0..20 { shot.advance(16_667) }
+  expect sightings(shot).all(seen => seen.is_on_time(shot.now))
+
+  // Each is just where it would have been, had it never been held.
+  referee = Referee(shot.course)
+  for k in late {
+    var ball = copy struck[k]
+    ball.roll(shot.course, shot.now, 1_000_000)
+    expect shot.members.items()[k].ball == ball and referee.allows(sight(ball))
   }
 }
