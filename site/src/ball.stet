@@ -3,11 +3,14 @@ import math { pi }
 import shading { Vec2, vec2 }
 import ./course { Course, Hit }
 import ./journey { Journey }
-import ./timetable { Tick, last_tick, to_meters, to_ticks }
+import ./timetable { Tick, last_tick, ticks_per_meter, to_meters, to_ticks }
 
-// A ball that has more bounces due than this, as in a sharp corner, waits at the cushion and makes
-// up the rest in the next step.
-pub const most_bounces_a_step = 64
+// A ball that has more bounces due than a step allows, as in a sharp corner, waits at the cushion
+// and makes up the rest in later steps. A longer step allows more, so that slow frames don't slow a
+// ball.
+pub const least_allowance = 64
+
+pub fn allowance(step: u32) -> u32 { least_allowance + step / (ticks_per_meter / 250) }
 
 // A ball is on a leg that begins at `from`, and ends with `hit`. `heading` has a length of 1.
 // `mark` is where the bounce that began the leg goes on the bounce map, from (0, 0) to (1, 1).
@@ -39,7 +42,7 @@ pub fn Ball.target(self) -> Vec2 { @from + @heading * to_meters(@journey.leg.len
 pub fn Ball.is_rolling(self) -> Bool { @journey.is_rolling() }
 
 // Makes the bounces that are due by now.
-pub fn Ball.roll(edit self, course: Course, now: Tick, most_bounces: Size = most_bounces_a_step) {
+pub fn Ball.roll(edit self, course: Course, now: Tick, most_bounces: Size = least_allowance) {
   // A pocketed ball stays just as it is, and so does one that's still on its way.
   claim if not old @journey.is_due(now) { identical(self, old self) }
 
@@ -63,7 +66,7 @@ pub fn Ball.roll(edit self, course: Course, now: Tick, most_bounces: Size = most
     (@from, @heading) = (@target(), reflect(@heading, @hit.normal))
     lean = @heading.cross(@hit.normal).atan2(@heading.dot(@hit.normal))
     @mark = vec2(@hit.rim, 0.5 - lean / pi)
-    @hit = course.first_hit(@from, @heading)
+    @hit = out_of_slit(course.first_hit(@from, @heading), @heading, @hit.normal)
     @journey.turn(now, to_ticks(@hit.distance))
   }
 }
@@ -92,4 +95,14 @@ pub fn Ball.turn_back(edit self, course: Course, now: Tick) {
 fn reflect(heading: Vec2, normal: Vec2) -> Vec2 {
   turned = heading - normal * (2 * heading.dot(normal))
   turned / turned.length()
+}
+
+// Between two parallel surfaces that are only micrometers apart, legs round down to nothing and a
+// ball could rattle for ever. So there the next bounce sends it along the slit, the way that it
+// leans.
+fn out_of_slit(next: Hit, heading: Vec2, last_normal: Vec2) -> Hit {
+  if next.distance > 0.00001 or (next.normal + last_normal).length() > 0.001 { return next }
+  along = next.normal.perpendicular()
+  way = if along.dot(heading) < 0 { -along } else { along }
+  Hit { ..next, normal: (way - heading).normalize_or_zero() }
 }

@@ -1,7 +1,7 @@
 // The hundred thousand balls, which stay on the GPU.
 import gpu
 import shading { Vec2, exp }
-import ./ball { Ball }
+import ./ball { Ball, allowance }
 import ./course { Course }
 import ./journey { Journey }
 import ./patch { Patch }
@@ -53,23 +53,23 @@ pub fn Shot.advance(edit self, ticks: u32) {
   claim @before == old @now and @now == min(old @now + ticks, last_tick)
 
   (@before, @now) = (@now, min(@now + ticks, last_tick))
-  (course, before, now) = (@course, @before, @now)
-  @members.each((_, edit member) => member.roll(course, before, now))
+  (course, before, now, most_bounces) = (@course, @before, @now, allowance(ticks))
+  @members.each((_, edit member) => member.roll(course, before, now, most_bounces))
 }
 
 // No proof can follow a GPU's loop that has floats, so the claims about a step are made for one
 // ball.
-fn Member.roll(edit self, course: Course, before: Tick, now: Tick) {
+fn Member.roll(edit self, course: Course, before: Tick, now: Tick, most_bounces: u32) {
   claim if not old @ball.is_rolling() { identical(@ball, old @ball) }
   claim if old @ball.journey.leg.start <= now { @ball.journey.leg.start <= now }
-  claim if @ball.journey.is_due(now) { Journey.turn.calls.size >= 64 }
+  claim if @ball.journey.is_due(now) { Journey.turn.calls.size == most_bounces }
 
   // This is where it's drawn.
   claim identical(@rebound.end, @ball.position(now))
 
   leg = @ball.journey.leg
   @approach = Stretch { start: @ball.position(before), end: @ball.position(now) }
-  @ball.roll(course, now)
+  @ball.roll(course, now, most_bounces)
   end = @ball.position(now)
   @has_bounced = @ball.journey.leg != leg
   @rebound = Stretch { start: if @has_bounced { @ball.from } else { end }, end }

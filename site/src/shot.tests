@@ -172,3 +172,30 @@ test "balls that fall behind where a post touches a cushion catch up, and lose n
     expect shot.members.items()[k].ball == ball and referee.allows(sight(ball))
   }
 }
+
+test "no ball stays stuck in a slit that's a few micrometers wide" {
+  set_time_limit(5m)
+  setup = into_a_crack(0.000005)
+  (course, fan) = (setup.course(), setup.fan())
+
+  // This stretch of the fan comes to the narrowest place almost squarely, after many bounces.
+  for k in 54_000..55_500 {
+    var ball = Ball.strike(course, fan.from, fan.heading(F32(k) / shot_size))
+    ball.roll(course, 1_500_000, 10_000)
+    expect sight(ball).is_on_time(1_500_000)
+    if k % 10 == 2 { expect Referee(course).allows(sight(ball)) }
+  }
+}
+
+// A frame of a quarter of a second, at the fastest pace, has some 180 bounces for each ball.
+test "slow frames don't slow down a shot that's shut in between three posts" {
+  set_time_limit(5m)
+  posts = List.filled_by(3, k => Disc { center: direction(F32(k) * tau / 3) * 0.126, radius: 0.11 })
+  setup = Setup { ..Scene.post.setup(), posts, striker: Vec2.zero() }
+  expect setup.is_playable()
+
+  var shot = Shot.strike(setup)
+  shot.advance(4_000_000)
+  expect sightings(shot).count(seen => seen.is_on_time(shot.now)) > 99_900
+  expect sightings(shot).all(seen => seen.to.length() < 0.07)
+}
