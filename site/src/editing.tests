@@ -1,5 +1,6 @@
 import ./ball { Ball }
 import ./referee { Referee }
+import ./reshaping { Stroke, reshaped }
 import ./scenes { Scene }
 
 fn is_at(point: Vec2, x: F32, y: F32) -> Bool { (point - vec2(x, y)).length() < 0.0001 }
@@ -62,19 +63,8 @@ test "the striker snaps to a focus that's near, and a cushion doesn't" {
   expect is_at(snapped(oval, :cushion(0), vec2(1, 0.02)), 1, 0.02)
 }
 
-data Stroke { handle: u8, x: i8, y: i8, adds: Kind? }
-
 test "however a table is reshaped, no ball crosses a cushion" (scene: Scene, strokes: [Stroke; 8]) {
-  var setup = scene.setup()
-  for stroke in strokes {
-    to = vec2(F32(stroke.x), F32(stroke.y)) / 80
-    all = handles(setup)
-    match stroke.adds {
-      some(kind) => _ = add(edit setup, kind, to)
-      none => drag(edit setup, all[Int(stroke.handle) % all.size], to)
-    }
-  }
-
+  setup = reshaped(scene, strokes)
   expect setup.is_playable()
   course = setup.course()
   referee = Referee(course)

@@ -1,5 +1,7 @@
 import math { pi }
 import shading { vec2 }
+import ./disc { Disc }
+import ./referee { Referee }
 import ./scenes { Scene }
 
 // In the circle, a ball that's struck straight up from here goes around a regular polygon.
@@ -35,4 +37,25 @@ test "a path can end in a pocket" {
   expect Path.of(Setup { ..pool, striker: vec2(0, 0), aim: pi / 2 }).verdict == :pocketed(0)
   banked = Setup { ..pool, striker: vec2(-0.75, 0), aim: F32(-0.84).atan2(0.25) }
   expect Path.of(banked).verdict == :pocketed(1)
+}
+
+test "a path that only comes back by the F32s' errors isn't labeled" {
+  setup = Setup { ..Scene.weave.setup(), striker: vec2(-0.4585383, 0.28364086), aim: 2.9603014 }
+  path = Path.of(setup)
+  expect repeats.period(departures_of(path.legs)) == 5
+  expect not Referee(setup.course()).comes_back(setup.striker, setup.aim, 5)
+  expect path.verdict == :open
+}
+
+test "a path isn't labeled if a micrometer would make it miss" {
+  squarely = Setup { ..Scene.post.setup(), striker: vec2(-0.7, 0), aim: 0 }
+  expect Path.of(squarely).verdict == :repeating(2)
+
+  // Between two small posts, a trip there and back magnifies an error ten thousand times.
+  posts = [F32(-1), 1].map(x => Disc { center: vec2(x, 0), radius: 0.04 })
+  knife_edge = Setup { ..squarely, posts }
+  path = Path.of(knife_edge)
+  expect repeats.period(departures_of(path.legs)) == 2
+  expect Referee(knife_edge.course()).comes_back(knife_edge.striker, 0, 2)
+  expect path.verdict == :open
 }

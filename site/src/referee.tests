@@ -63,8 +63,17 @@ fn Surface.point(self, t: F64) -> Vec2<F64> {
   }
 }
 
+fn Surface.place(self) -> Place {
+  if self is :pocket(_, number) { number } else { on_table }
+}
+
 // A speck of a surface. `normal` points into the open, and `place` is where a ball is afterward.
 data Contact { point: Vec2<F64>, normal: Vec2<F64>, place: Place }
+
+fn Contact.mirror(self, heading: Vec2<F64>) -> Vec2<F64> {
+  along = @normal.perpendicular()
+  along * heading.dot(along) - @normal * heading.dot(@normal)
+}
 
 // Finds the specks between two values of t that a line passes through, by halving.
 fn Surface.find_contacts(self, seen: Sighting, low: F64, high: F64, edit found: List<Contact>) {
@@ -79,8 +88,8 @@ fn Surface.find_contacts(self, seen: Sighting, low: F64, high: F64, edit found: 
   is_straight = out.cross(onward).abs() < angle_slack / 10
   is_narrow = (left - right).abs() < blur
   if is_straight and is_narrow and high - low < 0.001 or high - low < 1e-9 {
-    place = if self is :pocket(_, number) { number } else { on_table }
-    found.push(Contact { point, normal: (end - start).perpendicular().normalize_or_zero(), place })
+    normal = (end - start).perpendicular().normalize_or_zero()
+    found.push(Contact { point, normal, place: @place() })
   } else {
     @find_contacts(seen, low, middle, edit found)
     @find_contacts(seen, middle, high, edit found)
@@ -182,11 +191,10 @@ pub fn Referee.allows_bounce(self, before: Sighting, after: Sighting) -> Bool {
   (coming, going) = (before.heading.to_f64(), after.heading.to_f64())
   after.start == before.start + before.length
     and (after.from - before.to).length() < 0.000001
-    and @contacts(before).any(contact => {
-      along = contact.normal.perpendicular()
-      mirrored = along * coming.dot(along) - contact.normal * coming.dot(contact.normal)
-      contact.place == on_table and (going - mirrored).length() <= angle_slack
-    })
+    and @contacts(before).any(
+      contact => contact.place == on_table
+        and (going - contact.mirror(coming)).length() <= angle_slack
+    )
 }
 
 // Whether a ball that was on the leg `before` may be on `after` by now. If it has bounced more than
@@ -216,6 +224,56 @@ pub fn Referee.objection(self, take ball: Ball, bounces: Size) -> Sighting? {
   }
 
   none
+}
+
+// Where a ball is, and which way it's going.
+pub data Motion { at: Vec2<F64>, heading: Vec2<F64> }
+
+// The first place ahead at which a line goes into a surface, to the last digits of an F64.
+fn Surface.first_contact(self, ball: Motion) -> Contact? {
+  var found = List<Contact>()
+  for k in 0..pieces_per_cushion {
+    var low = F64(k) / pieces_per_cushion - 1e-9, high = F64(k + 1) / pieces_per_cushion + 1e-9
+    if not (@offset(ball, low) < 0 <= @offset(ball, high)) { continue }
+    for _ in 0..48 {
+      middle = (low + high) / 2
+      if @offset(ball, middle) < 0 { low = middle } else { high = middle }
+    }
+
+    normal = (@point(low + 1e-6) - @point(low - 1e-6)).perpendicular().normalize_or_zero()
+    found.push(Contact { point: @point(low), normal, place: @place() })
+  }
+
+  ball.first_of(found)
+}
+
+fn Surface.offset(self, ball: Motion, t: F64) -> F64 { ball.heading.cross(@point(t) - ball.at) }
+
+fn Motion.first_of(self, contacts: [Contact]) -> Contact? {
+  contacts
+    .filter(contact => @heading.dot(contact.point - @at) > -1e-9)
+    .min_by(contact => @heading.dot(contact.point - @at).ordered_bits())
+}
+
+// Whether a ball that's struck on a perfect table is back at its first bounce after this many more.
+pub fn Referee.comes_back(self, from: Vec2<F32>, aim: F32, bounces: Size) -> Bool {
+  var ball = Motion { at: from.to_f64(), heading: vec2(F64(aim).cos(), F64(aim).sin()) }
+  var path = List<Motion>()
+  for _ in 0..=bounces {
+    contact =
+      ball.first_of(@surfaces.filter_map(surface => surface.first_contact(ball))) else return false
+    if contact.place != on_table { return false }
+    ball = Motion { at: contact.point, heading: contact.mirror(ball.heading) }
+    path.push(ball)
+  }
+
+  path[bounces].is_back_at(path[0])
+}
+
+// The tolerances that the page states.
+pub fn Motion.is_back_at(self, first: Motion) -> Bool {
+  (@at - first.at).length() <= 0.001
+    and first.heading.cross(@heading).atan2(first.heading.dot(@heading)).abs().to_degrees() <= 0.1
 }
 
 // A leg that's struck on one of the tables, and what comes of it.

@@ -26,6 +26,7 @@ data Guess { from: Vec2, aim: F32 }
 // Each call finds a longer period than the path has now, until it has to start again from 2.
 pub fn next_repeat(setup: Setup) -> Setup? {
   claim if result is some(found) { found.is_playable() }
+  claim if result is some(found) { Path.of(found).verdict is :repeating(_) }
 
   current = if Path.of(setup).verdict is :repeating(period) {
     min(period, longest_sought)
