@@ -5,10 +5,13 @@ import widgets/shortcuts
 import widgets/tooltips
 import ./bounce_map
 import ./commands { Command }
+import ./inspection { Inspector, Nobody }
 import ./panel
 import ./scenes { Scene }
 import ./session
 import ./stage
+
+with Inspector = Nobody {}
 
 view Page() {
   <main on.keydown={commands.press(event)}>

@@ -3,7 +3,10 @@ import browser
 import gpu
 import graphics
 import ./brush
+import ./inspection { Inspector, Snapshot }
 import ./session
+import ./setup { Setup }
+import ./shot { Member }
 import ./tally { Place, Tally }
 import ./timetable { Tick, to_ticks }
 import ./world { World }
@@ -42,6 +45,7 @@ task find_gpu {
 task play {
   run while @has_gpu == true and @table_canvas is some(canvas) and @map_canvas is some(map)
 
+  wishes = await Inspector.wishes()
   var world = new_world(), strikes = session.strikes
   var last_frame = await Window.next_frame(), last_count = 0.0
   loop {
@@ -63,6 +67,9 @@ task play {
     if now - last_count >= time_between_counts {
       last_count = now
       count(world.shot.places(), world.shot.lit_count(), world.shot.now)
+      if wishes is :one_ball_in(spacing) {
+        inspect(session.setup, world.shot.sample(spacing), world.shot.now)
+      }
     }
   }
 }
@@ -77,4 +84,10 @@ action count(take places: gpu.Buffer<Place>, take lit: gpu.Value<u32>, now: Tick
   skip if running
 
   (@tally, @lit_count, @counted_at) = (Tally.of(await places.read()), await lit.read(), now)
+}
+
+action inspect(take setup: Setup, take members: gpu.Buffer<Member>, now: Tick) {
+  queue if running
+
+  _ = await Inspector.inspect(Snapshot(setup, await members.read(), now))
 }

@@ -8,6 +8,7 @@ import ./ball { Ball }
 import ./course { Course }
 import ./cushion { Cushion }
 import ./disc { Disc }
+import ./inspection { Sighting, sight }
 import ./scenes { Scene }
 import ./tally { Place, on_table }
 
@@ -25,28 +26,6 @@ const angle_slack = 0.0001
 
 // A cushion may act this fraction past its ends.
 const overhang = 0.0002
-
-// What the referee sees of a ball: the leg that it's on, and whether it has fallen at the end of
-// it.
-pub data Sighting {
-  from: Vec2<F32>,
-  heading: Vec2<F32>,
-  to: Vec2<F32>,
-  start: Int,
-  length: Int,
-  place: Place,
-}
-
-pub fn sight(ball: Ball) -> Sighting {
-  Sighting {
-    from: ball.from,
-    heading: ball.heading,
-    to: ball.target(),
-    start: ball.journey.leg.start,
-    length: ball.journey.leg.length,
-    place: ball.journey.place,
-  }
-}
 
 type Surface = cushion(Cushion) | post(Disc) | pocket(Disc, place: Place)
 
@@ -210,9 +189,9 @@ pub fn Referee.allows_step(self, before: Sighting, after: Sighting, now: Int) ->
 }
 
 // Whether a ball is rolling on the leg that it should be on by now, or has had the time to fall.
-pub fn Sighting.is_on_time(self, now: Int) -> Bool {
-  end = @start + @length
-  if @place == on_table { @start <= now < end } else { end <= now }
+pub fn is_on_time(seen: Sighting, now: Int) -> Bool {
+  end = seen.start + seen.length
+  if seen.place == on_table { seen.start <= now < end } else { end <= now }
 }
 
 // Follows a ball for this many bounces, and returns the first leg that it objects to.
@@ -287,9 +266,9 @@ fn two_legs(scene: Scene, from: Vec2<F32>, toward: Vec2<F32>) -> (Sighting, Sigh
 
 fn referee_of(scene: Scene) -> Referee { Referee(scene.setup().course()) }
 
-fn Sighting.longer_by(self, ticks: Int) -> Sighting {
-  length = @length + ticks
-  Sighting { ..self, length, to: @from + @heading * (F32(length) / 1e6) }
+fn longer(seen: Sighting, ticks: Int) -> Sighting {
+  length = seen.length + ticks
+  Sighting { ..seen, length, to: seen.from + seen.heading * (F32(length) / 1e6) }
 }
 
 test "the referee objects to a ball that has the wrong table" {
@@ -306,8 +285,8 @@ test "the referee objects to a leg that stops in the open, or a hundredth of a m
 
   scene = each(Scene.oval, Scene.post)
   (leg, _) = two_legs(scene, vec2(-0.7, 0), vec2(0.96, 0.28))
-  expect referee_of(scene).allows(leg.longer_by(0))
-  expect not referee_of(scene).allows(leg.longer_by(each(-10, 10)))
+  expect referee_of(scene).allows(longer(leg, 0))
+  expect not referee_of(scene).allows(longer(leg, each(-10, 10)))
 }
 
 test "the referee objects to a bounce at the wrong angle, time or place" {
@@ -343,8 +322,8 @@ test "the referee objects to the wrong pocket, a bounce off a pocket, and a ball
 test "the referee objects to a ball that's early or late" {
   (before, after) = two_legs(:oval, vec2(0, 0), vec2(1, 0))
   referee = referee_of(:oval)
-  expect before.is_on_time(1_499_000) and not before.is_on_time(1_501_000)
-  expect after.is_on_time(1_501_000) and not after.is_on_time(1_499_000)
+  expect is_on_time(before, 1_499_000) and not is_on_time(before, 1_501_000)
+  expect is_on_time(after, 1_501_000) and not is_on_time(after, 1_499_000)
   expect referee.allows_step(before, after, 1_501_000)
   expect not referee.allows_step(before, after, 1_499_000)
   expect not referee.allows_step(before, Sighting { ..after, start: after.start - 1 }, 1_501_000)

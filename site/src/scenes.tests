@@ -1,7 +1,8 @@
 import math { tau }
 import shading { direction }
 import ./ball { Ball }
-import ./referee { Referee, sight }
+import ./inspection { sight }
+import ./referee { Referee }
 
 test "on every table, each leg ends at the first thing in its way, and each bounce is a mirror's" {
   setup = each(Scene.all).setup()

@@ -28,13 +28,14 @@ pub data Setup {
 
 pub fn Setup.course(self) -> Course { Course(@outline.cushions(), @posts, @pockets) }
 
-// The part of a setup that a shader needs to strike the balls.
-pub data Fan { from: Vec2, aim: F32, spread: F32 }
+// The part of a setup that a shader needs to strike the balls. A GPU's sines and cosines are rough
+// enough to send the white ball off a repeating path, so its direction, `toward`, comes from the CPU.
+pub data Fan { from: Vec2, toward: Vec2, spread: F32 }
 
-pub fn Setup.fan(self) -> Fan { Fan { from: @striker, aim: @aim, spread: @spread } }
+pub fn Setup.fan(self) -> Fan { Fan { from: @striker, toward: direction(@aim), spread: @spread } }
 
 // `tint` runs from 0 to 1 across the fan.
-pub fn Fan.heading(self, tint: F32) -> Vec2 { direction(@aim + (tint - 0.5) * @spread) }
+pub fn Fan.heading(self, tint: F32) -> Vec2 { @toward.rotate(direction((tint - 0.5) * @spread)) }
 
 // Whether there's a proper table, with the striker out in the open on it.
 pub fn Setup.is_playable(self) -> Bool {

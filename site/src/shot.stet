@@ -108,3 +108,9 @@ pub fn Shot.places(self) -> gpu.Buffer<Place> {
 pub fn Shot.lit_count(self) -> gpu.Value<u32> {
   @members.count(member => member.is_lit and member.ball.is_rolling())
 }
+
+// One ball in every `spacing`, for a test to read back.
+pub fn Shot.sample(self, spacing: Int) -> gpu.Buffer<Member> {
+  members = @members
+  gpu.Buffer.filled_by(shot_size / spacing, k => members.items()[k * spacing])
+}

@@ -2,7 +2,8 @@ import math { tau }
 import shading { direction, vec2 }
 import ./disc { Disc }
 import ./editing
-import ./referee { Referee, Sighting, sight }
+import ./inspection { Sighting, sight }
+import ./referee { Referee, is_on_time }
 import ./scenes { Scene }
 import ./tally { Tally }
 
@@ -82,7 +83,7 @@ fn advance_by_the_rules(edit shot: Shot, ticks: u32) {
   shot.advance(ticks)
   for k, member in shot.members.items() {
     (before, after) = (earlier[k], sight(member.ball))
-    expect after.is_on_time(shot.now)
+    expect is_on_time(after, shot.now)
     if k % 200 == 0 { expect referee.allows_step(before, after, shot.now) }
 
     moved = (member.rebound.end - places[k]).length() * 1e6
@@ -158,11 +159,11 @@ test "balls that fall behind where a post touches a cushion catch up, and lose n
   shot.advance(1_050_000)
   late = List
     .filled_by(shot_size, k => k)
-    .filter(k => not sight(shot.members.items()[k].ball).is_on_time(shot.now))
+    .filter(k => not is_on_time(sight(shot.members.items()[k].ball), shot.now))
   expect late.size > 100
 
   for _ in 0..20 { shot.advance(16_667) }
-  expect sightings(shot).all(seen => seen.is_on_time(shot.now))
+  expect sightings(shot).all(seen => is_on_time(seen, shot.now))
 
   // Each is just where it would have been, had it never been held.
   referee = Referee(shot.course)
@@ -176,13 +177,14 @@ test "balls that fall behind where a post touches a cushion catch up, and lose n
 test "no ball stays stuck in a slit that's a few micrometers wide" {
   set_time_limit(5m)
   setup = into_a_crack(0.000005)
-  (course, fan) = (setup.course(), setup.fan())
+  course = setup.course()
 
   // This stretch of the fan comes to the narrowest place almost squarely, after many bounces.
   for k in 54_000..55_500 {
-    var ball = Ball.strike(course, fan.from, fan.heading(F32(k) / shot_size))
+    angle = setup.aim + (F32(k) / shot_size - 0.5) * setup.spread
+    var ball = Ball.strike(course, setup.striker, direction(angle))
     ball.roll(course, 1_500_000, 10_000)
-    expect sight(ball).is_on_time(1_500_000)
+    expect is_on_time(sight(ball), 1_500_000)
     if k % 10 == 2 { expect Referee(course).allows(sight(ball)) }
   }
 }
@@ -196,6 +198,6 @@ test "slow frames don't slow down a shot that's shut in between three posts" {
 
   var shot = Shot.strike(setup)
   shot.advance(4_000_000)
-  expect sightings(shot).count(seen => seen.is_on_time(shot.now)) > 99_900
+  expect sightings(shot).count(seen => is_on_time(seen, shot.now)) > 99_900
   expect sightings(shot).all(seen => seen.to.length() < 0.07)
 }
