@@ -1,4 +1,4 @@
-import test_tabs { css, open_tab, role, wait }
+import test_tabs { BrowserTab, css, open_tab, role, wait }
 import ./onlooker {
   brightness, counts, number_in, frame, is_bare_cloth, is_wood, light_near, map_light, open_page,
   point_at, point_at_map, press_at, table_color, watch,
@@ -131,6 +131,33 @@ test "a pocket that's cut at the other focus takes the whole shot" {
   wait(1s)
   watch(tab, 1)
   expect light_near(tab, 1.041, 0.04) > 200 and is_bare_cloth(table_color(tab, 0, 0.5))
+}
+
+// From the middle, a pocket of radius 0.1 m at a distance d takes asin(0.1 / d) / π of the shot.
+test "each pocket shows its own count, also after an erasure, Undo and Redo" {
+  set_time_limit(5m)
+  tab = open_page()
+  tab.click("Circle")
+  press_at(tab, 0, 0)
+  tab.click("Cut pocket")
+  press_at(tab, 0.4, 0)
+  press_at(tab, 0, 0.8)
+  expect_counts(tab, [8043, 3989])
+  tab.click("Erase")
+  press_at(tab, 0.4, 0)
+  expect_counts(tab, [3989])
+  tab.click("Undo")
+  expect_counts(tab, [8043, 3989])
+  tab.click("Redo")
+  expect_counts(tab, [3989])
+}
+
+// A press can be a fraction of a pixel out, which changes a count by under 1%.
+fn expect_counts(tab: BrowserTab, expected: [Int]) {
+  wait(1s)
+  held = tab.texts(css(".held")).map(number_in)
+  expect held.size == expected.size and number_in(counts(tab)[1]) == held.sum()
+  for k, count in held { expect (count - expected[k]).abs() < expected[k] / 100 }
 }
 
 test "a post can be added, made larger and erased" {

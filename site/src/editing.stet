@@ -107,6 +107,8 @@ pub fn place_striker(edit setup: Setup, point: Vec2) -> Handle? {
 
 // Removes the topmost post or pocket at a point.
 pub fn erase(edit setup: Setup, point: Vec2) {
+  claim if old setup.is_playable() { setup.is_playable() }
+
   for kind in Kind.all {
     if discs(setup, kind).find_last_where(disc => disc.distance_to(point) <= 0.02) is some(index) {
       remove(edit setup, :center(kind, index))
@@ -117,6 +119,8 @@ pub fn erase(edit setup: Setup, point: Vec2) {
 
 // Only a post or a pocket can be removed.
 pub fn remove(edit setup: Setup, handle: Handle) {
+  claim if old setup.is_playable() { setup.is_playable() }
+
   if handle is :center(kind, index) | :edge(kind, index) {
     _ = discs(edit setup, kind).remove(index)
   }

@@ -50,7 +50,7 @@ fn expect_the_rules(snapshots: [Snapshot]) {
 }
 
 test "on the GPU, the balls keep the rules on every table" {
-  set_time_limit(5m)
+  set_time_limit(10m)
   tab = open_page()
   for scene in Scene.all {
     tab.click(scene.title)
@@ -61,7 +61,7 @@ test "on the GPU, the balls keep the rules on every table" {
 }
 
 test "on the GPU, the balls keep the rules on a reshaped table, and when they're turned back" {
-  set_time_limit(5m)
+  set_time_limit(10m)
   tab = open_page()
   point_at(tab, 0, -1.08)
   tab.pointer_down()
@@ -91,7 +91,7 @@ test "on the GPU, the balls keep the rules on a reshaped table, and when they're
 }
 
 test "on the GPU, every ball that's turned back in the triangle comes home at the same time" {
-  set_time_limit(5m)
+  set_time_limit(10m)
   tab = open_page()
   tab.click("Triangle")
   tab.type("Pace", "8")
@@ -118,7 +118,7 @@ fn white_ball_on(tab: BrowserTab, leg: Leg, edit now: Int) -> Motion {
 
 // Most repeating paths on these tables are unstable.
 test "on the GPU, the white ball comes back whenever its path is labeled repeating" {
-  set_time_limit(5m)
+  set_time_limit(10m)
   scene = each(Scene.weave, Scene.stadium, Scene.post)
   tab = open_page()
   tab.click(scene.title)

@@ -4,21 +4,26 @@ import extra/undo
 import ./brush
 import ./scenes { Scene }
 import ./search
-import ./setup { Setup }
+import ./setup { Playable, Setup }
 
-const scene_setups: List<Setup> = Scene.all.map(scene => scene.setup())
+// These are checked as the page is built.
+const scene_tables: List<Playable> = Scene.all.map(scene => {
+  start = scene.setup()
+  if start.is_playable() { Playable(start) } else { panic("a scene isn't playable") }
+})
 
 // The widths of fan that the slider offers, in degrees.
 pub const spreads: List<F32> = [0.01, 0.1, 1, 2, 5, 10, 20, 45, 90, 180, 360]
 
-pub var setup = Scene.oval.setup()
-pub var history = undo.History<Setup>.new(max_steps: 200)
+var in_play = table_of(:oval)
+pub live setup = @in_play.setup
+pub var history = undo.History<Playable>.new(max_steps: 200)
 
 // It's none once the person has made a table of their own.
-pub live scene = Scene.all.first_where(choice => scene_setups[Int(choice)] == @setup)
+pub live scene = Scene.all.first_where(choice => table_of(choice) == @in_play)
 
 // While something is being dragged, the shot waits, and this has the setup from before.
-var before_drag: Setup? = none
+var before_drag: Playable? = none
 pub live is_dragging = @before_drag is not none
 
 var searched_in_vain: Setup? = none
@@ -45,12 +50,14 @@ pub live trail_length = (F32(@trail_notch) / 2).exp2()
 pub live spread_notch =
   spreads.partition_point(degrees => degrees < @setup.spread.to_degrees() * 0.99)
 
+fn table_of(choice: Scene) -> Playable { scene_tables[Int(choice)] }
+
 task tour {
   run while @is_touring and not @is_paused and @scene is some(current)
   restart on @strikes
 
   await sleep(current.stay)
-  @setup = current.next().setup()
+  @in_play = table_of(current.next())
   prepare_for(current.next())
   strike()
 }
@@ -78,7 +85,8 @@ pub fn take_turn_back() -> Bool { replace(edit @is_turning_back, false) }
 
 pub fn show(choice: Scene) {
   prepare_for(choice)
-  change(choice.setup())
+  put_in_play(table_of(choice))
+  drop()
 }
 
 fn prepare_for(choice: Scene) {
@@ -88,31 +96,39 @@ fn prepare_for(choice: Scene) {
 
 // Goes to another setup in one step, and strikes.
 pub fn change(take changed: Setup) {
+  proved require changed.is_playable()
+
   drag(changed)
   drop()
 }
 
 // Shows a setup without striking. However many calls there are before `drop`, they're one step.
 pub fn drag(take changed: Setup) {
+  proved require changed.is_playable()
+
+  put_in_play(Playable(changed))
+}
+
+fn put_in_play(take changed: Playable) {
   stop_tour()
-  if @before_drag is none { @before_drag = @setup }
-  @setup = changed
+  if @before_drag is none { @before_drag = @in_play }
+  @in_play = changed
 }
 
 pub fn drop() {
   before = @before_drag.take() else return
-  if before != @setup { @history.record(before) }
+  if before != @in_play { @history.record(before) }
   strike()
 }
 
 pub fn go_back() {
   stop_tour()
-  if not @is_dragging and @history.undo(edit @setup) { strike() }
+  if not @is_dragging and @history.undo(edit @in_play) { strike() }
 }
 
 pub fn go_forward() {
   stop_tour()
-  if not @is_dragging and @history.redo(edit @setup) { strike() }
+  if not @is_dragging and @history.redo(edit @in_play) { strike() }
 }
 
 pub fn find_repeat() {

@@ -29,10 +29,13 @@ pub data Setup {
 pub fn Setup.course(self) -> Course { Course(@outline.cushions(), @posts, @pockets) }
 
 // The part of a setup that a shader needs to strike the balls. A GPU's sines and cosines are rough
-// enough to send the white ball off a repeating path, so its direction, `toward`, comes from the CPU.
+// enough to send the white ball off a repeating path, so its direction, `toward`, comes from the
+// CPU.
 pub data Fan { from: Vec2, toward: Vec2, spread: F32 }
 
-pub fn Setup.fan(self) -> Fan { Fan { from: @striker, toward: direction(@aim), spread: @spread } }
+pub fn Setup.fan(self) -> Fan {
+  Fan { from: @striker, toward: direction(@aim), spread: @spread }
+}
 
 // `tint` runs from 0 to 1 across the fan.
 pub fn Fan.heading(self, tint: F32) -> Vec2 { @toward.rotate(direction((tint - 0.5) * @spread)) }
@@ -50,4 +53,15 @@ pub fn Setup.is_playable(self) -> Bool {
       disc => disc.distance_to(@striker) >= elbow_room
         and polygon.signed_distance(ring, disc.center) < disc.radius / 2
     )
+}
+
+// The page keeps the table in play, and each one that Undo or Redo can bring back, as one of these.
+pub type Playable { pub readonly setup: Setup }
+  claim @setup.is_playable()
+
+pub fn Playable.new(take setup: Setup) -> Playable {
+  proved require setup.is_playable()
+  claim identical(result.setup, setup)
+
+  Playable { setup }
 }

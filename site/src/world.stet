@@ -33,6 +33,8 @@ pub type World {
 }
 
 pub fn World.new(setup: Setup) -> World {
+  proved require setup.is_playable()
+
   World {
     shot: Shot.strike(setup),
     furniture: Furniture(setup),
@@ -46,6 +48,8 @@ pub fn World.advance(edit self, ticks: u32) { @shot.advance(ticks) }
 pub fn World.turn_back(edit self) { @shot.turn_back() }
 
 pub fn World.show_preview(edit self, setup: Setup) {
+  proved require setup.is_playable()
+
   if @preview?.setup == setup { return }
   (@preview, @furniture, @track) = (Preview(setup), Furniture(setup), Track(Path.of(setup)))
 }
