@@ -59,3 +59,8 @@ test "a path isn't labeled if a micrometer would make it miss" {
   expect Referee(knife_edge.course()).comes_back(knife_edge.striker, 0, 2)
   expect path.verdict == :open
 }
+
+// On a perfect table this ball falls after 9 bounces, and by the CPU's F32s after 10.
+test "a path isn't said to be pocketed after a count that only rounding gave it" {
+  expect Path.of(Setup { ..Scene.pool.setup(), aim: 1.3456489 }).verdict != :pocketed(10)
+}
