@@ -2,6 +2,7 @@ import math { pi }
 import shading { vec2 }
 import ./disc { Disc }
 import ./referee { Referee }
+import ./reshaping { Stroke, reshaped }
 import ./scenes { Scene }
 
 // In the circle, a ball that's struck straight up from here goes around a regular polygon.
@@ -63,4 +64,30 @@ test "a path isn't labeled if a micrometer would make it miss" {
 // On a perfect table this ball falls after 9 bounces, and by the CPU's F32s after 10.
 test "a path isn't said to be pocketed after a count that only rounding gave it" {
   expect Path.of(Setup { ..Scene.pool.setup(), aim: 1.3456489 }).verdict != :pocketed(10)
+}
+
+// Whether the referee's own tracing agrees with all that the label says.
+fn is_borne_out(setup: Setup) -> Bool {
+  bounces = Referee(setup.course()).follow(setup.striker, setup.aim, 41)
+  back = List
+    .filled_by(bounces.size, k => k)
+    .first_where(k => k > 0 and bounces[k].is_back_at(bounces[0]))
+  match Path.of(setup).verdict {
+    :repeating(period) => back == period
+    :pocketed(count) => back is none and bounces.size == count
+    :open => back is none
+  }
+}
+
+test "every kind of label is true, whichever way the ball is aimed" {
+  setup = each(Scene.all).setup()
+  for k in 0..40 { expect is_borne_out(Setup { ..setup, aim: F32(k) + 0.5 }) }
+}
+
+test "every kind of label is true, however a table is reshaped" (
+  scene: Scene,
+  strokes: [Stroke; 8],
+) {
+  set_time_limit(2m)
+  expect is_borne_out(reshaped(scene, strokes))
 }

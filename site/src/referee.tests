@@ -234,19 +234,24 @@ fn Motion.first_of(self, contacts: [Contact]) -> Contact? {
     .min_by(contact => @heading.dot(contact.point - @at).ordered_bits())
 }
 
-// Whether a ball that's struck on a perfect table is back at its first bounce after this many more.
-pub fn Referee.comes_back(self, from: Vec2<F32>, aim: F32, bounces: Size) -> Bool {
+// How a ball that's struck on a perfect table leaves each bounce, until there are `count` or it falls.
+pub fn Referee.follow(self, from: Vec2<F32>, aim: F32, count: Int) -> List<Motion> {
   var ball = Motion { at: from.to_f64(), heading: vec2(F64(aim).cos(), F64(aim).sin()) }
   var path = List<Motion>()
-  for _ in 0..=bounces {
-    contact =
-      ball.first_of(@surfaces.filter_map(surface => surface.first_contact(ball))) else return false
-    if contact.place != on_table { return false }
+  for _ in 0..count {
+    contact = ball.first_of(@surfaces.filter_map(surface => surface.first_contact(ball))) else break
+    if contact.place != on_table { break }
     ball = Motion { at: contact.point, heading: contact.mirror(ball.heading) }
     path.push(ball)
   }
 
-  path[bounces].is_back_at(path[0])
+  path
+}
+
+// Whether such a ball is back at its first bounce after this many more.
+pub fn Referee.comes_back(self, from: Vec2<F32>, aim: F32, bounces: Size) -> Bool {
+  path = @follow(from, aim, bounces + 1)
+  path.size > bounces and path[bounces].is_back_at(path[0])
 }
 
 // The tolerances that the page states.
