@@ -47,6 +47,7 @@ fn describe(verdict: Verdict) -> Text {
     :pocketed(0) => "Straight into a pocket"
     :pocketed(bounces) => "Pocketed after {bounces.with_noun("bounce", "bounces")}"
     :open => "No return in {path.longest_period} bounces"
+    :unsure => "Too sensitive to call"
   }
 }
 

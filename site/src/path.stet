@@ -11,20 +11,21 @@ import ./timetable { ticks_per_meter }
 // A path is followed for this many bounces after its first.
 pub const longest_period = 40
 
-// A GPU may round otherwise than the CPU does, by up to a micrometer a leg. So a path also has to
-// come back when each of its legs is moved this many meters, to the left or to the right.
+// A GPU may round otherwise than the CPU does, by up to a micrometer a leg. So a label also has to
+// be true when each leg is moved this many meters, to the left or to the right.
 const jolt = 0.000002
 
-pub type Verdict = repeating(period: Size) | pocketed(bounces: Size) | open
+// It's `unsure` if errors as small as that would change what becomes of the ball.
+pub type Verdict = repeating(period: Size) | pocketed(bounces: Size) | open | unsure
 
 // `legs` has the ball as it sets out from the striker, and as it leaves each bounce.
 pub type Path { pub readonly legs: List<Ball>, pub readonly verdict: Verdict }
 
 pub fn Path.of(setup: Setup) -> Path {
   // The label is true of the path that's drawn, and of the same strike on a perfect table.
-  claim if result.verdict is :repeating(period) {
-    repeats.period(departures_of(result.legs)) == period
-      and ideal_period(setup.course(), Ray(setup.striker, setup.aim), 0) == period
+  claim if result.verdict != :unsure {
+    result.verdict == outcome(departures_of(result.legs))
+      and result.verdict == ideal_outcome(setup.course(), Ray(setup.striker, setup.aim), 0)
   }
 
   course = setup.course()
@@ -37,27 +38,34 @@ pub fn Path.of(setup: Setup) -> Path {
   Path { legs, verdict: judge(course, Ray(setup.striker, setup.aim), departures_of(legs)) }
 }
 
-// This is the only place where a path is called repeating.
+// This is the only place where a path gets its label.
 fn judge(course: Course, strike: Ray, departures: [Departure]) -> Verdict {
-  spec drawn = repeats.period(departures)
-  spec do_all_agree = ideal_period(course, strike, 0) == drawn
-    and ideal_period(course, strike, jolt) == drawn
-    and ideal_period(course, strike, -jolt) == drawn
+  spec drawn = outcome(departures)
+  spec do_all_agree = ideal_outcome(course, strike, 0) == drawn
+    and ideal_outcome(course, strike, jolt) == drawn
+    and ideal_outcome(course, strike, -jolt) == drawn
+  claim result == (if do_all_agree { drawn } else { :unsure })
+
+  verdict = outcome(departures)
+  is_firm = [0, jolt, -jolt].all(sideways => ideal_outcome(course, strike, sideways) == verdict)
+  if is_firm { verdict } else { :unsure }
+}
+
+// What one tracing shows.
+fn outcome(departures: [Departure]) -> Verdict {
   claim match result {
-    :repeating(period) => drawn == period and do_all_agree
-    else => drawn is none or not do_all_agree
+    :repeating(period) => repeats.period(departures) == period
+    :pocketed(bounces) => repeats.period(departures) is none and bounces == departures.size <= 40
+    :open => repeats.period(departures) is none and departures.size > 40
+    :unsure => false
   }
 
-  if repeats.period(departures) is some(period)
-      and [0, jolt, -jolt].all(sideways => ideal_period(course, strike, sideways) == period) {
-    return :repeating(period)
-  }
-
+  if repeats.period(departures) is some(period) { return :repeating(period) }
   if departures.size <= longest_period { :pocketed(departures.size) } else { :open }
 }
 
-fn ideal_period(course: Course, strike: Ray, sideways: F64) -> Size? {
-  repeats.period(ideal.bounces(course, strike, longest_period + 1, sideways).map(rounded))
+fn ideal_outcome(course: Course, strike: Ray, sideways: F64) -> Verdict {
+  outcome(ideal.bounces(course, strike, longest_period + 1, sideways).map(rounded))
 }
 
 fn departures_of(legs: [Ball]) -> List<Departure> {

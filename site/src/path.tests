@@ -45,7 +45,7 @@ test "a path that only comes back by the F32s' errors isn't labeled" {
   path = Path.of(setup)
   expect repeats.period(departures_of(path.legs)) == 5
   expect not Referee(setup.course()).comes_back(setup.striker, setup.aim, 5)
-  expect path.verdict == :open
+  expect path.verdict == :unsure
 }
 
 test "a path isn't labeled if a micrometer would make it miss" {
@@ -58,12 +58,12 @@ test "a path isn't labeled if a micrometer would make it miss" {
   path = Path.of(knife_edge)
   expect repeats.period(departures_of(path.legs)) == 2
   expect Referee(knife_edge.course()).comes_back(knife_edge.striker, 0, 2)
-  expect path.verdict == :open
+  expect path.verdict == :unsure
 }
 
 // On a perfect table this ball falls after 9 bounces, and by the CPU's F32s after 10.
 test "a path isn't said to be pocketed after a count that only rounding gave it" {
-  expect Path.of(Setup { ..Scene.pool.setup(), aim: 1.3456489 }).verdict != :pocketed(10)
+  expect Path.of(Setup { ..Scene.pool.setup(), aim: 1.3456489 }).verdict == :unsure
 }
 
 // Whether the referee's own tracing agrees with all that the label says.
@@ -76,6 +76,7 @@ fn is_borne_out(setup: Setup) -> Bool {
     :repeating(period) => back == period
     :pocketed(count) => back is none and bounces.size == count
     :open => back is none
+    :unsure => true
   }
 }
 
@@ -90,4 +91,10 @@ test "every kind of label is true, however a table is reshaped" (
 ) {
   set_time_limit(2m)
   expect is_borne_out(reshaped(scene, strokes))
+}
+
+test "most paths do get a label" {
+  setup = each(Scene.all).setup()
+  verdicts = List.filled_by(100, k => Path.of(Setup { ..setup, aim: F32(k) + 0.5 }).verdict)
+  expect verdicts.count(verdict => verdict == :unsure) < 40
 }
