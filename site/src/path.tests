@@ -98,3 +98,13 @@ test "most paths do get a label" {
   verdicts = List.filled_by(100, k => Path.of(Setup { ..setup, aim: F32(k) + 0.5 }).verdict)
   expect verdicts.count(verdict => verdict == :unsure) < 40
 }
+
+// Each trip across the empty square and back ends 4.4 m × aim further along the cushion.
+fn across_the_square(aim: F32) -> Setup {
+  Setup { ..Scene.post.setup(), posts: [], striker: vec2(0, 0), aim }
+}
+
+test "a path that misses by 1.0004 mm isn't labeled repeating" {
+  expect Path.of(across_the_square(0.0002273636)).verdict is not :repeating(_)
+  expect Path.of(across_the_square(0.000226)).verdict == :repeating(2)
+}
