@@ -234,7 +234,8 @@ fn Motion.first_of(self, contacts: [Contact]) -> Contact? {
     .min_by(contact => @heading.dot(contact.point - @at).ordered_bits())
 }
 
-// How a ball that's struck on a perfect table leaves each bounce, until there are `count` or it falls.
+// How a ball that's struck on a perfect table leaves each bounce, until there are `count` or it
+// falls.
 pub fn Referee.follow(self, from: Vec2<F32>, aim: F32, count: Int) -> List<Motion> {
   var ball = Motion { at: from.to_f64(), heading: vec2(F64(aim).cos(), F64(aim).sin()) }
   var path = List<Motion>()

@@ -12,10 +12,13 @@ pub type Direction = Int where 0 <= it < full_turn
 pub data Departure { x: Coordinate, y: Coordinate, direction: Direction }
 
 // The rule in the words of the page: within 1 mm and 0.1°, on either side of a full turn.
-spec fn is_back(first: Departure, later: Departure) -> Bool {
-  (dx, dy, turned) = (later.x - first.x, later.y - first.y, later.direction - first.direction)
+spec fn is_within_tolerance(dx: Int, dy: Int, turned: Int) -> Bool {
   dx * dx + dy * dy <= 1000 * 1000
     and (-100 <= turned <= 100 or turned >= 360_000 - 100 or turned <= 100 - 360_000)
+}
+
+spec fn is_back(first: Departure, later: Departure) -> Bool {
+  is_within_tolerance(later.x - first.x, later.y - first.y, later.direction - first.direction)
 }
 
 fn Departure.is_near(self, other: Departure) -> Bool {
@@ -46,4 +49,22 @@ pub proof fn half_a_return_is_not_enough(path: [Departure]) {
   }
 
   claim period(path) is none
+}
+
+// Two bounces were each rounded by up to half a unit, so they may have been up to a unit further
+// apart than they seem. However that went, a path that's called repeating is within the tolerances.
+pub proof fn rounding_hides_no_miss(
+  path: [Departure],
+  hidden_x: Int,
+  hidden_y: Int,
+  hidden_turn: Int,
+) {
+  require -1 <= hidden_x <= 1 and -1 <= hidden_y <= 1 and -1 <= hidden_turn <= 1
+  claim if period(path) is some(k) {
+    is_within_tolerance(
+      path[k].x - path[0].x + hidden_x,
+      path[k].y - path[0].y + hidden_y,
+      path[k].direction - path[0].direction + hidden_turn,
+    )
+  }
 }
