@@ -17,15 +17,18 @@ spec fn is_within_tolerance(dx: Int, dy: Int, turned: Int) -> Bool {
     and (-100 <= turned <= 100 or turned >= 360_000 - 100 or turned <= 100 - 360_000)
 }
 
+// Within the tolerances, with a unit to spare for rounding.
 spec fn is_back(first: Departure, later: Departure) -> Bool {
-  is_within_tolerance(later.x - first.x, later.y - first.y, later.direction - first.direction)
+  (dx, dy) = ((later.x - first.x).abs() + 1, (later.y - first.y).abs() + 1)
+  turned = later.direction - first.direction
+  is_within_tolerance(dx, dy, turned - 1) and is_within_tolerance(dx, dy, turned + 1)
 }
 
 fn Departure.is_near(self, other: Departure) -> Bool {
-  (dx, dy) = (other.x - @x, other.y - @y)
+  (dx, dy) = ((other.x - @x).abs() + 1, (other.y - @y).abs() + 1)
   turned = (other.direction - @direction).abs()
   dx * dx + dy * dy <= position_tolerance * position_tolerance
-    and min(turned, full_turn - turned) <= direction_tolerance
+    and min(turned, full_turn - turned) + 1 <= direction_tolerance
 }
 
 // The fewest bounces after which a path is back at its first, and is leaving it the same way.
