@@ -201,3 +201,20 @@ test "slow frames don't slow down a shot that's shut in between three posts" {
   expect sightings(shot).count(seen => is_on_time(seen, shot.now)) > 99_900
   expect sightings(shot).all(seen => seen.to.length() < 0.07)
 }
+
+// Whether a ball keeps up with the clock in every frame of its first one and a half meters.
+fn keeps_the_pace(setup: Setup, tint: F32, step: u32) -> Bool {
+  course = setup.course()
+  var ball = Ball.strike(course, setup.striker, setup.fan().heading(tint)), now = 0
+  while now < 1_500_000 {
+    now += step
+    ball.roll(course, now, allowance(step))
+    if not is_on_time(sight(ball), now) { return false }
+  }
+
+  true
+}
+
+test "a ball doesn't stop where a post touches a cushion" {
+  expect keeps_the_pace(into_a_crack(0), 0.5, 16_667)
+}
