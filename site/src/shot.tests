@@ -218,3 +218,12 @@ fn keeps_the_pace(setup: Setup, tint: F32, step: u32) -> Bool {
 test "a ball doesn't stop where a post touches a cushion" {
   expect keeps_the_pace(into_a_crack(0), 0.5, 16_667)
 }
+
+// The post is up to 0.03 mm clear of the cushion, or that far into it.
+test "no ball falls behind in any crack, at any pace" (gap: i8, pace: u8, first: u8) {
+  set_time_limit(2m)
+  setup = into_a_crack(F32(gap) / 4e6)
+  for k in 0..20 {
+    expect keeps_the_pace(setup, (F32(k) + F32(first) / 256) / 20, 4000 + u32(pace) * 1000)
+  }
+}
