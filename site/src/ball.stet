@@ -5,10 +5,10 @@ import ./course { Course, Hit }
 import ./journey { Journey }
 import ./timetable { Tick, last_tick, ticks_per_meter, to_meters, to_ticks }
 
-// A ball that has more bounces due than a step allows, as in a sharp corner, waits at the cushion
-// and makes up the rest in later steps. A longer step allows more, so that slow frames don't slow a
-// ball.
-pub const least_allowance = 64
+// A GPU's loop has to end, so a step allows only so many bounces, and a longer step more. That's
+// several times what a ball needs to get out of the crack where a post touches a cushion. One that
+// did need more would wait, and make up the rest in later steps.
+pub const least_allowance = 20_000
 
 pub fn allowance(step: u32) -> u32 { least_allowance + step / (ticks_per_meter / 250) }
 

@@ -151,27 +151,29 @@ fn into_a_crack(gap: F32) -> Setup {
   }
 }
 
-test "balls that fall behind where a post touches a cushion catch up, and lose no distance" {
+test "a whole shot keeps the pace in a crack, and a ball that was held there would catch up" {
   set_time_limit(5m)
-  setup = Setup { ..into_a_crack(0), spread: 0.175 }
-  var shot = Shot.strike(setup)
+  var shot = Shot.strike(Setup { ..into_a_crack(0), spread: 0.175 })
   struck = shot.members.items().map(member => member.ball)
   shot.advance(1_050_000)
-  late = List
-    .filled_by(shot_size, k => k)
-    .filter(k => not is_on_time(sight(shot.members.items()[k].ball), shot.now))
-  expect late.size > 100
-
+  expect sightings(shot).all(seen => is_on_time(seen, shot.now))
   for _ in 0..20 { shot.advance(16_667) }
   expect sightings(shot).all(seen => is_on_time(seen, shot.now))
 
-  // Each is just where it would have been, had it never been held.
   referee = Referee(shot.course)
-  for k in late {
-    var ball = copy struck[k]
-    ball.roll(shot.course, shot.now, 1_000_000)
+  var held = 0
+  for k, start in struck {
+    var ball = copy start
+    ball.roll(shot.course, 1_050_000, 326)
+    if is_on_time(sight(ball), 1_050_000) { continue }
+
+    // It ends up just where it would have been, had it never been held.
+    held += 1
+    for step in 1..=20 { ball.roll(shot.course, 1_050_000 + step * 16_667, 68) }
     expect shot.members.items()[k].ball == ball and referee.allows(sight(ball))
   }
+
+  expect held > 100
 }
 
 test "no ball stays stuck in a slit that's a few micrometers wide" {
