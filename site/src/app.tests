@@ -213,6 +213,20 @@ test "the map plots a bounce by its place on the rim and its angle" {
   expect map_light(tab, rim, -30) > 55
 }
 
+// In one frame of 4 m, each ball bounces at the top right of the circle, and then across from
+// there.
+test "the map plots both of two bounces that come in one frame" {
+  set_time_limit(5m)
+  tab = open_page()
+  tab.click("Circle")
+  tab.type("Fan", "7")
+  tab.type("Pace", "8")
+  press_at(tab, 0, 0)
+  watch(tab, 1)
+  expect map_light(tab, 0.83, 0) > 150 and map_light(tab, 0.33, 20) < 45
+  expect map_light(tab, 0.33, 0) > 150
+}
+
 test "brushing the map lights the balls that bounced there, and dims the rest" {
   set_time_limit(5m)
   tab = open_page()

@@ -229,3 +229,22 @@ test "no ball falls behind in any crack, at any pace" (gap: i8, pace: u8, first:
     expect keeps_the_pace(setup, (F32(k) + F32(first) / 256) / 20, 4000 + u32(pace) * 1000)
   }
 }
+
+// At the top pace, a frame of a sixtieth of a second.
+const fast_step: u32 = 266_667
+
+test "the brush lights a ball that bounces under it, and again in the same frame" {
+  // Each ball meets cushion B at 45°, 0.05 m from its end, and then C.
+  setup = Setup {
+    ..Scene.post.setup(),
+    posts: [],
+    striker: vec2(1, 0.95),
+    aim: tau / 8,
+    spread: 0.01,
+  }
+
+  var shot = Shot.strike(setup)
+  shot.advance(fast_step)
+  shot.light_up(Patch([vec2(0.47, 0.25)]))
+  expect shot.members.items().all(member => member.is_lit)
+}
