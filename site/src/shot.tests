@@ -248,3 +248,22 @@ test "the brush lights a ball that bounces under it, and again in the same frame
   shot.light_up(Patch([vec2(0.47, 0.25)]))
   expect shot.members.items().all(member => member.is_lit)
 }
+
+fn lit_after(setup: Setup, patch: Patch, steps: Int, step: u32) -> List<Bool> {
+  var shot = Shot.strike(setup)
+  for _ in 0..steps {
+    shot.advance(step)
+    shot.light_up(patch)
+  }
+
+  shot.members.items().map(member => member.is_lit and member.ball.is_rolling())
+}
+
+test "the same balls are lit, however long the frames are" {
+  set_time_limit(5m)
+  setup = each(Scene.all).setup()
+  patch = Patch([vec2(0, 0.2), vec2(0.3, 0.8), vec2(0.7, 0.3), vec2(1, 0.7)])
+  (slow, fast) =
+    (lit_after(setup, patch, 15, fast_step), lit_after(setup, patch, 1, 15 * fast_step))
+  expect List.filled_by(shot_size, k => k).count(k => slow[k] != fast[k]) == 0
+}
