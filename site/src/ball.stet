@@ -3,6 +3,7 @@ import math { pi }
 import shading { Vec2, vec2 }
 import ./course { Course, Hit }
 import ./journey { Journey }
+import ./marks { Marks }
 import ./timetable { Tick, last_tick, ticks_per_meter, to_meters, to_ticks }
 
 // A GPU's loop has to end, so a step allows only so many bounces, and a longer step more. That's
@@ -13,13 +14,12 @@ pub const least_allowance = 20_000
 pub fn allowance(step: u32) -> u32 { least_allowance + step / (ticks_per_meter / 250) }
 
 // A ball is on a leg that begins at `from`, and ends with `hit`. `heading` has a length of 1.
-// `mark` is where the bounce that began the leg goes on the bounce map, from (0, 0) to (1, 1).
 pub type Ball {
   pub readonly from: Vec2,
   pub readonly heading: Vec2,
   pub readonly journey: Journey,
   hit: Hit,
-  pub readonly mark: Vec2? = none,
+  pub readonly marks: Marks = Marks(),
 }
 
 // The length of `toward` makes no difference. That matters because a GPU's sines and cosines are
@@ -65,7 +65,7 @@ pub fn Ball.roll(edit self, course: Course, now: Tick, most_bounces: Size = leas
 
     (@from, @heading) = (@target(), reflect(@heading, @hit.normal))
     lean = @heading.cross(@hit.normal).atan2(@heading.dot(@hit.normal))
-    @mark = vec2(@hit.rim, 0.5 - lean / pi)
+    @marks.add(vec2(@hit.rim, 0.5 - lean / pi))
     @hit = out_of_slit(course.first_hit(@from, @heading), @heading, @hit.normal)
     @journey.turn(now, to_ticks(@hit.distance))
   }

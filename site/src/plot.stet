@@ -4,6 +4,7 @@ import graphics as g
 import shading { Camera2d, Rgb, Vec2, rgb, smoothstep }
 import ./course { Course }
 import ./light
+import ./marks { marks_kept }
 import ./palette { Palette }
 import ./patch { map_size }
 import ./shapes { Dot }
@@ -15,6 +16,9 @@ pub const camera = Camera2d { top_left: Vec2.zero(), size: map_size }
 // A bounce fades to about a third while the balls roll this many meters.
 pub const memory: F32 = 120
 
+// Each ball's new bounces are drawn this many at a time, since most steps have no more than that.
+const batch = 4
+
 const paper = rgb(0.002, 0.0035, 0.01)
 const ruling = rgb(0.012, 0.016, 0.034)
 
@@ -24,19 +28,20 @@ pub fn spot(mark: Vec2) -> Vec2 { mark * map_size }
 // Adds the bounces of the last step. `pixel` is a pixel's share of the map's height.
 pub fn draw_new_bounces(edit pass: g.RenderPass, shot: Shot, pixel: F32) {
   members = shot.members
-  shapes.draw_specks(edit pass, shot_size, k => {
-    member = members.items()[k]
-    if not member.has_bounced { return none }
-    Dot {
-      at: spot(try member.ball.mark),
-      color: light.color_of(member.tint) * (1.1e-7 / pixel.powi(2)),
-    }
-  })
+  for youngest in 0..marks_kept by batch {
+    balls_left = members.count(member => member.new_mark(u32(youngest)) is not none)
+    shapes.draw_specks(edit pass, shot_size * batch, only_if: balls_left, k => {
+      member = members.items()[k / batch]
+      Dot {
+        at: spot(try member.new_mark(u32(youngest + k % batch))),
+        color: light.color_of(member.tint) * (1.1e-7 / pixel.powi(2)),
+      }
+    })
+  }
 
-  shapes.draw_dots(edit pass, bead_count, max(pixel * 1.2, 0.0035), k => {
-    bead = members.items()[k * bead_spacing]
-    if not bead.has_bounced { return none }
-    Dot { at: spot(try bead.ball.mark), color: light.color_of(bead.tint) * 0.45 }
+  shapes.draw_dots(edit pass, bead_count * marks_kept, max(pixel * 1.2, 0.0035), k => {
+    bead = members.items()[k / marks_kept * bead_spacing]
+    Dot { at: spot(try bead.new_mark(u32(k % marks_kept))), color: light.color_of(bead.tint) * 0.45 }
   })
 }
 
@@ -46,7 +51,7 @@ pub fn draw_latest_bounces(edit pass: g.RenderPass, shot: Shot, palette: Palette
   shapes.draw_specks(edit pass, shot_size, k => {
     member = members.items()[k]
     if not member.ball.is_rolling() { return none }
-    Dot { at: spot(try member.ball.mark), color: palette.color_of(member) * (8e-7 / pixel.powi(2)) }
+    Dot { at: spot(try member.ball.marks.latest()), color: palette.color_of(member) * (8e-7 / pixel.powi(2)) }
   })
 }
 

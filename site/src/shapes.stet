@@ -1,6 +1,7 @@
 // Adds light to a picture in simple shapes. Each function asks a closure for its shapes by number.
 //
 // They're drawn as one long list of corners, which is far quicker than an instance for each shape.
+import gpu
 import graphics as g
 import shading { Rgb, Vec2, gray, smoothstep, vec2 }
 
@@ -15,8 +16,8 @@ data Paint { color: Rgb, offset: Vec2 }
 // With more light than this in each, a crowd on one pixel could overflow its 16 bits.
 const brightest_speck = gray(4)
 
-// Each speck is one pixel.
-pub fn draw_specks(edit pass: g.RenderPass, count: u32, speck: pure fn(Size) -> Dot?) {
+// Each speck is one pixel. If the GPU has worked out that `only_if` is 0, it skips them all.
+pub fn draw_specks(edit pass: g.RenderPass, count: u32, speck: pure fn(Size) -> Dot?, only_if: gpu.Value<u32>? = none) {
   camera = pass.camera
   pass.draw(
     :points,
@@ -28,6 +29,7 @@ pub fn draw_specks(edit pass: g.RenderPass, count: u32, speck: pure fn(Size) -> 
       (camera.project(at), color.min(brightest_speck))
     },
     (_, color, _) => color.opaque(),
+    only_first: only_if,
   )
 }
 

@@ -4,6 +4,7 @@ import shading { Vec2, exp }
 import ./ball { Ball, allowance }
 import ./course { Course }
 import ./journey { Journey }
+import ./marks { marks_kept }
 import ./patch { Patch }
 import ./setup { Setup }
 import ./tally { Place, shot_size }
@@ -16,15 +17,19 @@ pub const bead_count = shot_size / bead_spacing
 pub data Stretch { start: Vec2, end: Vec2 }
 
 // `tint` runs from 0 to 1 across the fan that the balls were struck in. In the last step, the ball
-// rolled along `approach`, and if it then bounced, along `rebound`.
+// rolled along `approach`, and if it then bounced, along `rebound`. It had made `marks_before`
+// marks until then.
 pub data Member {
   ball: Ball,
   tint: F32,
   approach: Stretch,
   rebound: Stretch,
-  has_bounced: Bool = false,
+  marks_before: u32 = 0,
   is_lit: Bool = false,
 }
+
+// A bounce of the last step, counting back from the latest.
+pub fn Member.new_mark(self, age: u32) -> Vec2? { @ball.marks.since(@marks_before, age) }
 
 // The last step took the clock from `before` to `now`.
 pub type Shot {
@@ -68,11 +73,11 @@ fn Member.roll(edit self, course: Course, before: Tick, now: Tick, most_bounces:
   claim identical(@rebound.end, @ball.position(now))
 
   leg = @ball.journey.leg
+  @marks_before = @ball.marks.total
   @approach = Stretch { start: @ball.position(before), end: @ball.position(now) }
   @ball.roll(course, now, most_bounces)
   end = @ball.position(now)
-  @has_bounced = @ball.journey.leg != leg
-  @rebound = Stretch { start: if @has_bounced { @ball.from } else { end }, end }
+  @rebound = Stretch { start: if @ball.journey.leg != leg { @ball.from } else { end }, end }
 }
 
 pub fn Shot.turn_back(edit self) {
@@ -82,11 +87,14 @@ pub fn Shot.turn_back(edit self) {
   @members.each((_, edit member) => member.ball.turn_back(course, now))
 }
 
-// Lights each rolling ball whose latest bounce is in the patch. It then stays lit.
+// Lights each rolling ball whose latest bounce, or any in the last step, is in the patch. It then
+// stays lit.
 pub fn Shot.light_up(edit self, patch: Patch) {
   @members.each((_, edit member) => {
-    if member.ball.is_rolling() and member.ball.mark is some(mark) and patch.covers(mark) {
-      member.is_lit = true
+    if not member.ball.is_rolling() { return }
+    if member.ball.marks.latest() is some(mark) and patch.covers(mark) { member.is_lit = true }
+    for age in 1..marks_kept {
+      if patch.covers(member.new_mark(u32(age)) else break) { member.is_lit = true }
     }
   })
 }
