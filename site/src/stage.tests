@@ -1,0 +1,23 @@
+import test_tabs { BrowserTab, css, open_tab, wait }
+import ./onlooker { counts, frame, number_in, open_page, point_at, press_at }
+
+with test_tabs
+
+// Where a handle is on the table.
+fn place_of(tab: BrowserTab, name: Str) -> Text {
+  style = tab.attribute(name, "style") else panic("it has no place")
+  style.split(';').list().map(part => part.trim()).sorted().join(";")
+}
+
+test "deleting the post that's being dragged doesn't hand the pointer the next one" {
+  set_time_limit(5m)
+  tab = open_page()
+  tab.click("Pool")
+  second = place_of(tab, "Center of post 2")
+  point_at(tab, 0.62, 0)
+  tab.pointer_down()
+  tab.press("delete")
+  point_at(tab, 0.2, 0)
+  tab.pointer_up()
+  expect place_of(tab, "Center of post 1") == second
+}
