@@ -21,3 +21,20 @@ test "deleting the post that's being dragged doesn't hand the pointer the next o
   tab.pointer_up()
   expect place_of(tab, "Center of post 1") == second
 }
+
+test "any other change to the table ends a drag" {
+  set_time_limit(5m)
+  tab = open_page()
+  for (target, key) in [
+    ("Striking point", "left"), ("Aim", "r"), ("Post", "enter"), ("Tour", "enter"), ("Fan", "left"),
+  ] {
+    tab.click("Pool")
+    point_at(tab, -0.75, 0)
+    tab.pointer_down()
+    tab.press_in(target, key)
+    before = place_of(tab, "Striking point")
+    point_at(tab, -0.6, -0.5)
+    tab.pointer_up()
+    expect place_of(tab, "Striking point") == before
+  }
+}
