@@ -70,7 +70,9 @@ fn use_tool(point: Vec2) -> Handle? {
 
 fn follow(event: PointerEvent) {
   Grip { handle, offset, pointer } = @grip else return
-  if pointer != event.id or not editing.handles(session.setup).has(handle) { return }
+
+  // Any other change ends the drag, since the handle may now stand for something else.
+  if pointer != event.id or not session.is_dragging { return }
 
   var setup = session.setup
   editing.drag(edit setup, handle, editing.snapped(session.setup, handle, point_of(event) + offset))
