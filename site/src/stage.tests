@@ -1,5 +1,5 @@
-import test_tabs { BrowserTab, css, open_tab, wait }
-import ./onlooker { counts, frame, number_in, open_page, point_at, press_at }
+import test_tabs { BrowserTab, css }
+import ./onlooker { open_page, point_at, press_at }
 
 with test_tabs
 
@@ -37,4 +37,14 @@ test "any other change to the table ends a drag" {
     tab.pointer_up()
     expect place_of(tab, "Striking point") == before
   }
+}
+
+test "the aim's arrow can still be reached when it points off the top of the table" {
+  set_time_limit(5m)
+  tab = open_page()
+  tab.click("Post")
+  press_at(tab, 0.5, -1.07)
+  for _ in 0..20 { tab.press_in("Aim", "up") }
+  arrow = tab.bounding_box("Aim")
+  expect arrow.y + arrow.height / 2 > tab.bounding_box(css(".stage")).y
 }
