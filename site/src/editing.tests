@@ -72,3 +72,19 @@ test "however a table is reshaped, no ball crosses a cushion" (scene: Scene, str
     expect referee.objection(Ball.strike(course, setup.striker, direction(F32(k))), 12) is none
   }
 }
+
+test "wherever the shot is struck and aimed, the arrow is in the picture and points that way" (
+  scene: Scene,
+  strokes: [Stroke; 4],
+  aim: u8,
+) {
+  var setup = Setup { ..reshaped(scene, strokes), aim: F32(aim) }
+  for _ in 0..12 {
+    drag(edit setup, :striker, setup.striker + direction(setup.aim) * 0.3)
+  }
+
+  arrow = position(setup, :aim)
+  expect arrow.x.abs() < 1.75 and arrow.y.abs() < 1.28
+  expect (arrow - setup.striker).dot(direction(setup.aim)) > 0.1
+  expect (arrow - setup.striker).cross(direction(setup.aim)).abs() < 0.00001
+}
