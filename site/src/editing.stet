@@ -2,9 +2,11 @@
 // table is still playable.
 import shading { Vec2, direction, vec2 }
 import ./disc { Disc }
+import ./framing
 import ./setup { Setup }
 
 const aim_reach: F32 = 0.3
+const aim_margin: F32 = 0.03
 const snap_distance: F32 = 0.06
 const least_radius: F32 = 0.04
 const most_radius: F32 = 0.8
@@ -47,7 +49,13 @@ pub fn handles(setup: Setup) -> List<Handle> {
 pub fn position(setup: Setup, handle: Handle) -> Vec2 {
   match handle {
     :striker => setup.striker
-    :aim => setup.striker + direction(setup.aim) * aim_reach
+    :aim => {
+      // Near the edge of the picture it comes closer, so that it can still be reached.
+      reach = direction(setup.aim) * aim_reach
+      beyond = (setup.striker + reach).abs() - (framing.shown / 2 - aim_margin)
+      excess = beyond.max(Vec2.zero()) / reach.abs().max(vec2(0.001, 0.001))
+      setup.striker + reach * (1 - excess.max_abs_component())
+    }
     :cushion(index) => setup.outline.cushion(index).point(0.5)
     :corner(index) => setup.outline.cushion(index).end
     :center(kind, index) => discs(setup, kind)[index].center
