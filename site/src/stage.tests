@@ -1,5 +1,5 @@
-import test_tabs { BrowserTab, css }
-import ./onlooker { open_page, point_at, press_at }
+import test_tabs { BrowserTab, css, wait }
+import ./onlooker { counts, frame, number_in, open_page, point_at, press_at }
 
 with test_tabs
 
@@ -47,4 +47,46 @@ test "the aim's arrow can still be reached when it points off the top of the tab
   for _ in 0..20 { tab.press_in("Aim", "up") }
   arrow = tab.bounding_box("Aim")
   expect arrow.y + arrow.height / 2 > tab.bounding_box(css(".stage")).y
+}
+
+test "the keyboard alone can stand a post" {
+  set_time_limit(5m)
+  tab = open_page()
+  tab.press("o")
+  expect tab.count(css(".center")) == 1 and tab.is_focused("Center of post 1")
+}
+
+test "the keyboard alone can cut a pocket, and it takes the whole shot at the other focus" {
+  set_time_limit(5m)
+  tab = open_page()
+  tab.press("k")
+  for _ in 0..50 { tab.press("right") }
+  wait(3s)
+  expect counts(tab) == ["0", "100,000", "3.0 m"]
+}
+
+test "the keyboard alone can put the striking point right on a focus, and take it off again" {
+  set_time_limit(5m)
+  tab = open_page()
+
+  // The foci are 2.0819 m apart, which isn't a whole number of steps. The second is 79.74% of the
+  // way across the picture.
+  for _ in 0..102 { tab.press_in("Striking point", "right") }
+  expect place_of(tab, "Striking point").contains("79.74")
+  tab.press("right")
+  expect place_of(tab, "Striking point").contains("80.31")
+  tab.press("shift+right")
+  expect place_of(tab, "Striking point").contains("80.37")
+}
+
+// Two steps and the brush's own width come to 11% of the rim.
+test "the keyboard alone can brush a stroke" {
+  set_time_limit(5m)
+  tab = open_page()
+  tab.click("Circle")
+  press_at(tab, 0, 0)
+  wait(1500ms)
+  for key in ["right", "shift+right", "shift+right"] { tab.press_in(css("#map"), key) }
+  wait(frame * 2)
+  expect 10_800 < number_in(tab.texts(css("#lit"))[0].replace(" lit on the table", "")) < 11_200
 }
