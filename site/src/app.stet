@@ -103,7 +103,10 @@ view Help() {
       "Try turning the balls back. In the circle or the triangle they all come home. "
       "On a chaotic table, errors of a thousandth of a millimeter grow at every bounce, and soon they can't."
     </p>
-    <p>"The arrow keys move a handle or the brush, and Delete removes a post or a pocket."</p>
+    <p>
+      "The arrow keys move a handle or the brush. With Shift, a handle takes smaller steps and the brush draws a stroke. "
+      "Delete removes a post or a pocket."
+    </p>
     <shortcuts.Sheet commands={commands.all}/>
     <footer><button on.click={commands.run(:help)}>"Close"</button></footer>
   </dialog.Dialog>

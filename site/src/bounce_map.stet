@@ -25,7 +25,7 @@ fn press_key(event: KeyEvent) {
   way = keys.arrow(event.key) else return
   event.prevent_default()
   session.stop_tour()
-  brush.nudge(way * 0.025)
+  brush.nudge(way * 0.025, event.shift)
 }
 
 pub view BounceMap() {

@@ -17,8 +17,11 @@ pub fn extend(point: Vec2) {
   }
 }
 
-// For the arrow keys, which move a single dab.
-pub fn nudge(offset: Vec2) { begin((@stroke.last() else vec2(0.5, 0.5)) + offset) }
+// For the arrow keys, which move a single dab, or else draw the stroke on.
+pub fn nudge(offset: Vec2, draws_on: Bool) {
+  to = (@stroke.last() else vec2(0.5, 0.5)) + offset
+  if draws_on and not @stroke.is_empty() { extend(to) } else { begin(to) }
+}
 
 pub fn clear() { @stroke = [] }
 

@@ -2,12 +2,15 @@
 import widgets/shortcuts
 import ./brush
 import ./session
+import ./stage
 
 pub table Command | label: Str        | keys: Str {
   strike          | "Strike"          | "s"
   pause           | "Pause or play"   | "p"
   turn_back       | "Turn back"       | "t"
   find_repeat     | "Find a repeat"   | "r"
+  add_post        | "Add a post"      | "o"
+  cut_pocket      | "Cut a pocket"    | "k"
   clear_brush     | "Clear the brush" | "c"
   undo            | "Undo"            | "mod+z"
   redo            | "Redo"            | "mod+shift+z"
@@ -29,6 +32,8 @@ pub fn run(command: Command) {
     :pause => session.toggle_pause()
     :turn_back => session.turn_back()
     :find_repeat => session.find_repeat()
+    :add_post => stage.add(:post)
+    :cut_pocket => stage.add(:pocket)
     :clear_brush => brush.clear()
     :undo => session.go_back()
     :redo => session.go_forward()

@@ -105,6 +105,20 @@ pub fn add(edit setup: Setup, kind: Kind, point: Vec2) -> Handle? {
   if adopt(edit setup, proposed) { Handle.center(kind, index) } else { none }
 }
 
+// Adds a disc as near the middle as there's room for it, with its center clear of the others.
+pub fn add_anywhere(edit setup: Setup, kind: Kind) -> Handle? {
+  claim if result is none { identical(setup, old setup) } else { setup.is_playable() }
+
+  spots = List.filled_by(15 * 11, k => vec2(F32(k % 15 - 7), F32(k / 15 - 5)) * 0.2)
+  others = setup.posts + setup.pockets
+  for spot in spots.sorted_by(point => point.length().ordered_bits()) {
+    if others.any(disc => disc.distance_to(spot) < 0) { continue }
+    if add(edit setup, kind, spot) is some(handle) { return handle }
+  }
+
+  none
+}
+
 // Returns the striker's handle, or none if it can't go there.
 pub fn place_striker(edit setup: Setup, point: Vec2) -> Handle? {
   claim if result is none { identical(setup, old setup) } else { setup.is_playable() }
@@ -138,6 +152,13 @@ pub fn remove(edit setup: Setup, handle: Handle) {
 pub fn snapped(setup: Setup, handle: Handle, point: Vec2) -> Vec2 {
   if handle is not :striker | :center(_, _) { return point }
   setup.outline.foci().first_where(focus => (focus - point).length() < snap_distance) else point
+}
+
+// Where a small step takes a handle. It snaps to a focus that it's nearing, and can still leave one.
+pub fn stepped(setup: Setup, handle: Handle, step: Vec2) -> Vec2 {
+  from = position(setup, handle)
+  to = snapped(setup, handle, from + step)
+  if (to - from).dot(step) > 0 { to } else { from + step }
 }
 
 fn adopt(edit setup: Setup, take proposed: Setup) -> Bool {

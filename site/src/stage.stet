@@ -9,13 +9,13 @@ import ./play
 import ./session
 import ./tally { Place }
 
-// How far an arrow key moves a handle, in meters.
+// How far an arrow key moves a handle, in meters. With Shift it goes a tenth as far.
 const nudge: F32 = 0.02
 
 table Tool | title: Str   | advice: Str {
   move     | "Move"       | "Drag a letter to bend its cushion, or press on the cloth to strike from there."
-  post     | "Add post"   | "Press on the cloth to stand a post there. The dot on its edge sets its size."
-  pocket   | "Cut pocket" | "Press on the cloth or a cushion to cut a pocket there."
+  post     | "Add post"   | "Press on the cloth to stand a post there, or type O. The dot on its edge sets its size."
+  pocket   | "Cut pocket" | "Press on the cloth or a cushion to cut a pocket there, or type K."
   erase    | "Erase"      | "Press on a post or a pocket to take it away."
 }
 
@@ -88,7 +88,7 @@ fn release(event: PointerEvent) {
 fn press_key(handle: Handle, event: KeyEvent) {
   var setup = session.setup
   if keys.arrow(event.key) is some(way) {
-    to = editing.position(setup, handle) + way * nudge
+    to = editing.stepped(setup, handle, way * (if event.shift { nudge / 10 } else { nudge }))
     editing.drag(edit setup, handle, to)
   } else if event.key is "Delete" | "Backspace" {
     editing.remove(edit setup, handle)
@@ -98,6 +98,16 @@ fn press_key(handle: Handle, event: KeyEvent) {
 
   event.prevent_default()
   session.change(setup)
+}
+
+// For the keyboard, which has no place to press. The arrow keys then move what was added.
+pub fn add(kind: Kind) {
+  var setup = session.setup
+  handle = editing.add_anywhere(edit setup, kind) else return
+  session.change(setup)
+  Window.focus(
+    "handle-{editing.handles(session.setup).find(handle) else panic("it has no handle")}"
+  )
 }
 
 pub view Stage() {
@@ -143,6 +153,7 @@ view Handles() {
     for k, handle in editing.handles(session.setup) key k {
       at = framing.fraction_of(editing.position(session.setup, handle)) * 100
       <button
+        id="handle-{k}"
         class="plain handle {class_of(handle)}"
         aria-label={name_of(handle)}
         style.left="{at.x}%"

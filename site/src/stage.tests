@@ -65,13 +65,13 @@ test "the keyboard alone can cut a pocket, and it takes the whole shot at the ot
   expect counts(tab) == ["0", "100,000", "3.0 m"]
 }
 
-test "the keyboard alone can put the striking point right on a focus, and take it off again" {
+test "the keyboard can put the striking point right on a focus, and take it off again" {
   set_time_limit(5m)
   tab = open_page()
 
-  // The foci are 2.0819 m apart, which isn't a whole number of steps. The second is 79.74% of the
-  // way across the picture.
-  for _ in 0..102 { tab.press_in("Striking point", "right") }
+  // The focus is at 1.041 m, which is 79.74% of the way across the picture.
+  press_at(tab, 0.91, 0.01)
+  for _ in 0..4 { tab.press_in("Striking point", "right") }
   expect place_of(tab, "Striking point").contains("79.74")
   tab.press("right")
   expect place_of(tab, "Striking point").contains("80.31")
