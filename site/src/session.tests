@@ -25,3 +25,37 @@ test "Undo brings back a table after hundreds of small changes to another" {
   for _ in 0..241 { tab.press("ctrl+z") }
   expect rim(tab) == "ABC1"
 }
+
+fn is_own(tab: BrowserTab) -> Bool { tab.has_text(css(".caption"), "A table of your own") }
+
+fn summary(tab: BrowserTab) -> Text {
+  "{rim(tab)} {tab.texts(css(".reading"))[0]} {tab.texts(css("#verdict"))[0]}"
+}
+
+type Move = post | pocket | fan | look_elsewhere | tour | undo | redo | reload
+
+test "whatever is done, the page opens on the last table of one's own" (moves: [Move; 6]) {
+  set_time_limit(5m)
+  tab = open_tab("/")
+  var last = summary(tab)
+  for move in moves {
+    match move {
+      :post => tab.press("o")
+      :pocket => tab.press("k")
+      :fan => tab.type("Fan", "3")
+      :look_elsewhere => tab.click("Pool")
+      :tour => {
+        tab.click("Tour")
+        wait(40s)
+      }
+      :undo => tab.press("ctrl+z")
+      :redo => tab.press("ctrl+shift+z")
+      :reload => tab.reload()
+    }
+
+    if is_own(tab) { last = summary(tab) }
+  }
+
+  tab.reload()
+  expect summary(tab) == last
+}
