@@ -105,9 +105,8 @@ pub fn add(kind: Kind) {
   var setup = session.setup
   handle = editing.add_anywhere(edit setup, kind) else return
   session.change(setup)
-  Window.focus(
-    "handle-{editing.handles(session.setup).find(handle) else panic("it has no handle")}"
-  )
+  index = editing.handles(session.setup).find(handle) else panic("it has no handle")
+  if play.has_gpu != false { Window.focus("handle-{index}") }
 }
 
 pub view Stage() {
