@@ -1,7 +1,9 @@
 // A round thing on the table: a post that balls bounce off, or a pocket that they fall into.
+import json { Json }
 import shading { Vec2, sqrt }
 
 pub data Disc { center: Vec2, radius: F32 }
+pub Disc is Json
 
 // How far a point is outside the edge. It's negative inside.
 pub fn Disc.distance_to(self, point: Vec2) -> F32 { (point - @center).length() - @radius }

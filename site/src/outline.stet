@@ -1,4 +1,5 @@
 // The shape of a table: a ring of cushions that can be bent.
+import json { Json }
 import math { tau }
 import shading { Vec2, direction, vec2 }
 import ./cushion { Cushion }
@@ -13,6 +14,10 @@ pub type Joint = corner(at: Vec2) | smooth(fraction: F32)
 pub data Side { control: Vec2, weight: F32, joint: Joint }
 
 pub data Outline { sides: List<Side> }
+
+pub Joint is Json
+pub Side is Json
+pub Outline is Json
 
 // An exact ellipse, in eight sides.
 pub fn ellipse(half_width: F32, half_height: F32) -> Outline {

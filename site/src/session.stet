@@ -1,5 +1,6 @@
 // What the person has chosen. The play loop reads it at each frame.
 import math { tau }
+import storage
 import extra/undo
 import ./brush
 import ./scenes { Scene }
@@ -15,9 +16,14 @@ const scene_tables: List<Playable> = Scene.all.map(scene => {
 // The widths of fan that the slider offers, in degrees.
 pub const spreads: List<F32> = [0.01, 0.1, 1, 2, 5, 10, 20, 45, 90, 180, 360]
 
-var in_play = table_of(:oval)
+// The last table of the person's own that was in play. The page opens on it.
+live saved = storage.slot("table", Scene.oval.setup())
+
+var in_play = Playable.from_saved(@saved.value) else table_of(:oval)
 pub live setup = @in_play.setup
-pub var history = undo.History<Playable>.new(max_steps: 200)
+
+// An arrow key that's held down takes some thirty steps a second, so this is about an hour of that.
+pub var history = undo.History<Playable>.new(max_steps: 100_000)
 
 // It's none once the person has made a table of their own.
 pub live scene = Scene.all.first_where(choice => table_of(choice) == @in_play)
@@ -35,7 +41,7 @@ pub var is_paused = false
 var is_turning_back = false
 
 // The page goes from table to table by itself, until the person takes a hand.
-pub var is_touring = true
+pub var is_touring = @scene is not none
 
 // These two are the positions of sliders, and each doubles its quantity in two notches.
 pub var pace_notch = 0
@@ -118,17 +124,22 @@ fn put_in_play(take changed: Playable) {
 pub fn drop() {
   before = @before_drag.take() else return
   if before != @in_play { @history.record(before) }
+  settle()
+}
+
+fn settle() {
+  if @scene is none { @saved.set(@setup) }
   strike()
 }
 
 pub fn go_back() {
   stop_tour()
-  if not @is_dragging and @history.undo(edit @in_play) { strike() }
+  if not @is_dragging and @history.undo(edit @in_play) { settle() }
 }
 
 pub fn go_forward() {
   stop_tour()
-  if not @is_dragging and @history.redo(edit @in_play) { strike() }
+  if not @is_dragging and @history.redo(edit @in_play) { settle() }
 }
 
 pub fn find_repeat() {

@@ -1,4 +1,6 @@
+import json
 import test_tabs { BrowserTab, css, open_tab, wait }
+import ./outline { Outline }
 
 with test_tabs
 
@@ -58,4 +60,31 @@ test "whatever is done, the page opens on the last table of one's own" (moves: [
 
   tab.reload()
   expect summary(tab) == last
+}
+
+test "the page opens on the oval if what was saved is damaged" {
+  good = Scene.post.setup()
+  tab = open_tab("/")
+  for (text, expected) in [
+    (json.encode(good), "ABCD1"),
+    (Text("nonsense"), "ABCDEFGH"),
+    (json.encode(Setup { ..good, outline: Outline { sides: [] } }), "ABCDEFGH"),
+    (json.encode(Setup { ..good, spread: 99 }), "ABCDEFGH"),
+    (json.encode(Setup { ..good, striker: good.posts[0].center }), "ABCDEFGH"),
+    (json.encode(Setup { ..good, pockets: List.filled(9, good.posts[0]) }), "ABCDEFGH"),
+  ] {
+    tab.store(:local, "table", text)
+    tab.reload()
+    expect rim(tab) == expected
+  }
+}
+
+test "two tabs each keep their own table, and the page goes on if it can't save" {
+  (first, second) = (open_tab("/"), open_tab("/"))
+  first.press("o")
+  second.click("Lens")
+  second.press("o")
+  first.set_storage_full(true)
+  first.press("o")
+  expect rim(first) == "ABCDEFGH12" and rim(second) == "AB1" and rim(open_tab("/")) == "AB1"
 }

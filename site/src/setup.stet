@@ -1,4 +1,5 @@
 // All that a person chooses: the table, what's on it, and where and how the shot is struck.
+import json { Json }
 import math { tau }
 import shading { Vec2, direction, vec2 }
 import ./course { Course }
@@ -25,6 +26,8 @@ pub data Setup {
   aim: F32 = -0.9,
   spread: F32 = tau,
 }
+
+pub Setup is Json
 
 pub fn Setup.course(self) -> Course { Course(@outline.cushions(), @posts, @pockets) }
 
@@ -64,4 +67,14 @@ pub fn Playable.new(take setup: Setup) -> Playable {
   claim identical(result.setup, setup)
 
   Playable { setup }
+}
+
+// What the browser has saved may be damaged, in ways that no change on the page could bring about.
+pub fn Playable.from_saved(take setup: Setup) -> Playable? {
+  is_sound = 2 <= setup.outline.sides.size <= 26
+    and setup.outline.sides.all(side => 0 < side.weight <= 1)
+    and (setup.posts + setup.pockets).all(disc => 0 < disc.radius < room.x)
+    and setup.aim.is_finite()
+    and 0 < setup.spread <= tau
+  if is_sound and setup.is_playable() { Playable(setup) } else { none }
 }

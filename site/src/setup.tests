@@ -1,4 +1,6 @@
 import ./outline
+import ./reshaping { Stroke, reshaped }
+import ./scenes { Scene }
 
 fn box(x: F32, y: F32) -> Outline {
   outline.polygon([vec2(-x, -y), vec2(x, -y), vec2(x, y), vec2(-x, y)])
@@ -34,4 +36,9 @@ test "a table isn't playable inside out, crossing itself, or with the striker of
   expect not Setup { ..square, outline: inside_out }.is_playable()
   expect not Setup { outline: crossed, striker: vec2(-0.9, 0.3) }.is_playable()
   expect not Setup { ..square, striker: vec2(1.1, 0) }.is_playable()
+}
+
+test "any table that a person makes is read back exactly" (scene: Scene, strokes: [Stroke; 8]) {
+  setup = reshaped(scene, strokes)
+  expect Playable.from_saved(json.decode<Setup>(json.encode(setup)))?.setup == setup
 }
