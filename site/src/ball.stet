@@ -78,10 +78,11 @@ pub fn Ball.skip(edit self, course: Course, bounces: Size) { @roll(course, last_
 pub fn Ball.turn_back(edit self, course: Course, now: Tick) {
   claim if not old @is_rolling() { identical(self, old self) }
 
-  // It sets out from where it was, and has neither lost nor gained any time.
+  // It sets out the opposite way from where it was, and has neither lost nor gained any time.
   claim if old @is_rolling() {
     @is_rolling()
       and identical(@from, old @position(now))
+      and identical(@heading, -(old @heading))
       and @journey.leg.start - old @journey.leg.start == old @journey.leg.covered(now)
   }
 
