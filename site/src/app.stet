@@ -100,7 +100,7 @@ view Help() {
       "An orderly table draws curves there, and a chaotic one fills it with dust."
     </p>
     <p>
-      "Try turning the balls back. In the circle or the triangle they all come home. "
+      "Try turning the balls back. In the circle or the triangle they all come home, from up to a hundred meters. "
       "On a chaotic table, errors of a thousandth of a millimeter grow at every bounce, and soon they can't."
     </p>
     <p>

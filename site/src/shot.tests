@@ -140,6 +140,16 @@ test "on an orderly table, every ball that's turned back comes home at the same 
   expect shot.members.items().all(member => (member.rebound.end - setup.striker).length() < 0.001)
 }
 
+test "from a hundred meters, as the help says, they come home to within a centimeter" {
+  set_time_limit(5m)
+  setup = each(Scene.circle, Scene.triangle).setup()
+  var shot = Shot.strike(setup)
+  shot.advance(100_000_000)
+  shot.turn_back()
+  shot.advance(100_000_000)
+  expect shot.members.items().all(member => (member.rebound.end - setup.striker).length() < 0.01)
+}
+
 // A narrow fan, which goes deep into the crack between a post and the cushion below it.
 fn into_a_crack(gap: F32) -> Setup {
   Setup {
