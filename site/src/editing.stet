@@ -154,7 +154,8 @@ pub fn snapped(setup: Setup, handle: Handle, point: Vec2) -> Vec2 {
   setup.outline.foci().first_where(focus => (focus - point).length() < snap_distance) else point
 }
 
-// Where a small step takes a handle. It snaps to a focus that it's nearing, and can still leave one.
+// Where a small step takes a handle. It snaps to a focus that it's nearing, and can still leave
+// one.
 pub fn stepped(setup: Setup, handle: Handle, step: Vec2) -> Vec2 {
   from = position(setup, handle)
   to = snapped(setup, handle, from + step)

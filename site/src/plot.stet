@@ -41,7 +41,10 @@ pub fn draw_new_bounces(edit pass: g.RenderPass, shot: Shot, pixel: F32) {
 
   shapes.draw_dots(edit pass, bead_count * marks_kept, max(pixel * 1.2, 0.0035), k => {
     bead = members.items()[k / marks_kept * bead_spacing]
-    Dot { at: spot(try bead.new_mark(u32(k % marks_kept))), color: light.color_of(bead.tint) * 0.45 }
+    Dot {
+      at: spot(try bead.new_mark(u32(k % marks_kept))),
+      color: light.color_of(bead.tint) * 0.45,
+    }
   })
 }
 
@@ -51,7 +54,10 @@ pub fn draw_latest_bounces(edit pass: g.RenderPass, shot: Shot, palette: Palette
   shapes.draw_specks(edit pass, shot_size, k => {
     member = members.items()[k]
     if not member.ball.is_rolling() { return none }
-    Dot { at: spot(try member.ball.marks.latest()), color: palette.color_of(member) * (8e-7 / pixel.powi(2)) }
+    Dot {
+      at: spot(try member.ball.marks.latest()),
+      color: palette.color_of(member) * (8e-7 / pixel.powi(2)),
+    }
   })
 }
 

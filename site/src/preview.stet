@@ -48,6 +48,9 @@ pub fn Preview.draw_bounces(self, edit pass: g.RenderPass) {
   legs = @legs
   shapes.draw_dots(edit pass, leg_count, 0.006, k => {
     RayLeg { ball, tint, fade } = legs.items()[k]
-    shapes.Dot { at: plot.spot(try ball.marks.latest()), color: light.color_of(tint) * (fade * 1.5) }
+    shapes.Dot {
+      at: plot.spot(try ball.marks.latest()),
+      color: light.color_of(tint) * (fade * 1.5),
+    }
   })
 }

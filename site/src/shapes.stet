@@ -17,7 +17,12 @@ data Paint { color: Rgb, offset: Vec2 }
 const brightest_speck = gray(4)
 
 // Each speck is one pixel. If the GPU has worked out that `only_if` is 0, it skips them all.
-pub fn draw_specks(edit pass: g.RenderPass, count: u32, speck: pure fn(Size) -> Dot?, only_if: gpu.Value<u32>? = none) {
+pub fn draw_specks(
+  edit pass: g.RenderPass,
+  count: u32,
+  speck: pure fn(Size) -> Dot?,
+  only_if: gpu.Value<u32>? = none,
+) {
   camera = pass.camera
   pass.draw(
     :points,

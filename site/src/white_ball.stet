@@ -20,7 +20,9 @@ pub fn Track.new(path: Path) -> Track {
   for k, ball in path.legs {
     color = color_of_leg(path.verdict, k) else continue
     lines.push(Line { start: ball.from, end: ball.target(), color })
-    if ball.marks.latest() is some(mark) { marks.push(Dot { at: plot.spot(mark), color: color * 4 }) }
+    if ball.marks.latest() is some(mark) {
+      marks.push(Dot { at: plot.spot(mark), color: color * 4 })
+    }
   }
 
   Track { lines: gpu.Buffer.of(lines), marks: gpu.Buffer.of(marks) }
