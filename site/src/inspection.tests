@@ -1,5 +1,8 @@
 // The rules again, for the balls that the page's own loop moves on the tests' software GPU.
+import json
+import shading { vec2 }
 import test_tabs { BrowserTab, css, wait }
+import ./disc { Disc }
 import ./onlooker { frame, open_page, point_at, press_at }
 import ./path { Path }
 import ./referee { Motion, Referee, is_on_time }
@@ -98,6 +101,27 @@ test "on the GPU, every ball that's turned back in the triangle comes home at th
   striker = film(2)[0].setup.striker
   tab.click("Turn back")
   expect film(2)[1].drawn_at.all(point => (point - striker).length() < 0.0001)
+}
+
+test "on the GPU, balls keep the pace in the crack where a post touches a cushion" {
+  set_time_limit(10m)
+  setup = Setup {
+    ..Scene.post.setup(),
+    posts: [Disc { center: vec2(0.3, 0.74), radius: 0.36 }],
+    striker: vec2(-0.68, 1.08),
+    aim: 0.02,
+    spread: 0.0175,
+  }
+
+  tab = open_page()
+  tab.store(:local, "table", json.encode(setup))
+  tab.reload()
+  snapshots = film(6)
+  referee = Referee(setup.course())
+  expect snapshots[0].setup == setup and snapshots.any(snapshot => snapshot.now == 1_000_000)
+  for snapshot in snapshots {
+    expect snapshot.balls.all(seen => is_on_time(seen, snapshot.now) and referee.allows(seen))
+  }
 }
 
 // Works the Pace slider until the clock is well within a leg, and returns how the white ball began

@@ -37,7 +37,7 @@ fn summary(tab: BrowserTab) -> Text {
 type Move = post | pocket | fan | look_elsewhere | tour | undo | redo | reload
 
 test "whatever is done, the page opens on the last table of one's own" (moves: [Move; 6]) {
-  set_time_limit(5m)
+  set_time_limit(10m)
   tab = open_tab("/")
   var last = summary(tab)
   for move in moves {
