@@ -68,10 +68,11 @@ h2 small { margin-left: 0.5rem; color: var(--faint); font-size: 0.85rem; font-st
 #lit, #verdict.repeating { color: var(--brass); }
 .fine-print { margin: -0.3rem 0 0; color: var(--faint); font-size: 0.8rem; line-height: 1.35; }
 
-.counts { display: grid; grid-template-columns: repeat(3, 1fr); margin: 0; }
+.counts { display: grid; grid-template-columns: repeat(2, 1fr); gap: 0.3rem 0.5rem; margin: 0; }
 .counts div { display: block; }
 .counts dt { color: var(--faint); font-size: 0.8rem; font-weight: 400; }
 .counts dd { margin: 0; font-size: 1.3rem; font-variant-numeric: tabular-nums; }
+@media (min-width: 1400px) { .counts { grid-template-columns: 4fr 4fr 5fr 5fr; } }
 meter { width: 100%; height: 4px; }
 
 .sliders { display: grid; gap: 0.4rem; }

@@ -1,7 +1,7 @@
 import test_tabs { BrowserTab, css, open_tab, role, wait }
 import ./onlooker {
-  brightness, counts, number_in, frame, is_bare_cloth, is_wood, light_near, map_light, open_page,
-  point_at, point_at_map, press_at, table_color, watch,
+  brightness, counts, number_in, frame, gathered, is_bare_cloth, is_wood, light_near, map_light,
+  open_page, point_at, point_at_map, press_at, table_color, watch,
 }
 
 with test_tabs
@@ -58,6 +58,15 @@ test "the balls on the table and in the pockets total the shot, and a strike bri
   tab.click("Strike")
   wait(frame)
   expect counts(tab) == ["100,000", "0", "0.4 m"]
+}
+
+test "the ring is gathered within its radius, and within nothing at the other focus" {
+  set_time_limit(5m)
+  tab = open_page()
+  wait(frame)
+  expect gathered(tab) == "250.0 mm"
+  wait(frame * 11)
+  expect counts(tab)[2] == "3.0 m" and gathered(tab) == "0.0 mm"
 }
 
 test "the pace sets how fast the clock runs, and a pause stops it" {
@@ -127,7 +136,7 @@ test "a pocket that's cut at the other focus takes the whole shot" {
   press_at(tab, 1.02, 0.02)
   wait(3s)
   expect counts(tab) == ["0", "100,000", "3.0 m"] and tab.texts(css(".held")) == ["100,000"]
-  expect tab.texts(css("#verdict")) == ["Pocketed after 1 bounce"]
+  expect tab.texts(css("#verdict")) == ["Pocketed after 1 bounce"] and gathered(tab) == "–"
   wait(1s)
   watch(tab, 1)
   expect light_near(tab, 1.041, 0.04) > 200 and is_bare_cloth(table_color(tab, 0, 0.5))

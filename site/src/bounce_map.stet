@@ -56,7 +56,7 @@ pub view BounceMap() {
     if brush.stroke.is_empty() {
       <p>"Brush the map to light up the balls that bounce there."</p>
     } else {
-      <p id="lit">"{play.lit_count.with_commas()} lit on the table"</p>
+      <p id="lit">"{play.figures.lit.with_commas()} lit on the table"</p>
       <button class="ghost small" on.click={brush.clear()}>"Clear the brush"</button>
     }
   </div>

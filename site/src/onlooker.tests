@@ -59,7 +59,9 @@ pub fn is_bare_cloth(color: TestColor) -> Bool { color.r < 15 and color.r + 8 < 
 pub fn is_wood(color: TestColor) -> Bool { 35 < color.r < 110 and color.r > color.g > color.b }
 
 // The balls on the table, the balls in pockets, and the distance rolled.
-pub fn counts(tab: BrowserTab) -> List<Text> { tab.texts(css(".counts dd")) }
+pub fn counts(tab: BrowserTab) -> List<Text> { tab.texts(css(".counts dd:not(#gathered)")) }
+
+pub fn gathered(tab: BrowserTab) -> Text { tab.texts(css("#gathered"))[0] }
 
 pub fn number_in(text: Str) -> Int {
   text.replace(",", "").to_int() else panic("it isn't a number")

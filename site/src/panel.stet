@@ -1,19 +1,32 @@
 // The figures and the sliders beside the table.
 import ./path { Path, Verdict }
-import ./play
+import ./play { Figures }
 import ./repeats
 import ./session
 import ./tally { shot_size }
 import ./timetable { ticks_per_meter }
 
 pub view Counts() {
+  Figures { at, tally, gathered_within, .. } = play.figures
+
   <dl class="counts">
-    <div><dt>"On the table"</dt><dd>{play.tally.rolling().with_commas()}</dd></div>
-    <div><dt>"In pockets"</dt><dd>{play.tally.pocketed().with_commas()}</dd></div>
-    <div><dt>"Rolled"</dt><dd>"{(F64(play.counted_at) / ticks_per_meter).to_fixed(1)} m"</dd></div>
+    <div><dt>"On the table"</dt><dd>{tally.rolling().with_commas()}</dd></div>
+    <div><dt>"In pockets"</dt><dd>{tally.pocketed().with_commas()}</dd></div>
+    <div><dt>"Rolled"</dt><dd>"{(F64(at) / ticks_per_meter).to_fixed(1)} m"</dd></div>
+    <div>
+      <dt>"Gathered within"</dt>
+      <dd id="gathered">{gathered_within.map(in_millimeters) else "–"}</dd>
+    </div>
   </dl>
-  <meter aria-label="Balls on the table" max={shot_size} value={play.tally.rolling()}></meter>
+  <meter aria-label="Balls on the table" max={shot_size} value={tally.rolling()}></meter>
 }
+
+fn in_millimeters(meters: F64) -> Text {
+  tenths = (meters * 10_000).round().to_int() else panic("a ball has no position")
+  "{(tenths / 10).with_commas()}.{tenths % 10} mm"
+}
+
+expect in_millimeters(0.01686) == "16.9 mm" and in_millimeters(1.51099) == "1,511.0 mm"
 
 pub view WhiteBall() {
   live verdict = Path.of(session.setup).verdict

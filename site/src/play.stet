@@ -3,11 +3,12 @@ import browser
 import gpu
 import graphics
 import ./brush
+import ./gathering { Whereabouts }
 import ./inspection { Inspector, Snapshot }
 import ./session
 import ./setup { Setup }
 import ./shot { Member }
-import ./tally { Place, Tally }
+import ./tally { Tally }
 import ./timetable { Tick, to_ticks }
 import ./world { World }
 
@@ -19,10 +20,10 @@ pub var has_gpu: Bool? = none
 var table_canvas: HTMLCanvasElement? = none
 var map_canvas: HTMLCanvasElement? = none
 
-// The latest count of the balls, and the clock when it was taken.
-pub var tally = Tally()
-pub var lit_count = 0
-pub var counted_at: Tick = 0
+// The latest count of the balls. It's replaced whole, so its figures all belong to the moment `at`.
+pub data Figures { at: Tick = 0, tally: Tally = Tally(), lit: Int = 0, gathered_within: F64? = 0.0 }
+
+pub var figures = Figures {}
 
 pub fn use_table_canvas(canvas: HTMLCanvasElement) { @table_canvas = canvas }
 
@@ -59,14 +60,14 @@ task play {
 
     is_still = session.is_paused or session.is_dragging
     world.advance(if is_still { 0 } else { to_ticks(seconds * session.pace) })
-    world.brush(brush.stroke, @lit_count)
+    world.brush(brush.stroke, @figures.lit)
     graphics.resize_to_display(canvas, most_pixels: 2_500_000)
     world.draw_table(canvas, session.trail_length)
     graphics.resize_to_display(map)
     world.draw_map(map)
     if now - last_count >= time_between_counts {
       last_count = now
-      count(world.shot.places(), world.shot.lit_count(), world.shot.now)
+      count(world.shot.whereabouts(), world.shot.lit_count(), world.shot.now)
       if wishes is :one_ball_in(spacing) {
         inspect(session.setup, world.shot.sample(spacing), world.shot.now)
       }
@@ -76,14 +77,20 @@ task play {
 
 fn new_world() -> World {
   count.stop()
-  (@tally, @lit_count, @counted_at) = (Tally(), 0, 0)
+  @figures = Figures {}
   World(session.setup)
 }
 
-action count(take places: gpu.Buffer<Place>, take lit: gpu.Value<u32>, now: Tick) {
+action count(take whereabouts: gpu.Buffer<Whereabouts>, take lit: gpu.Value<u32>, now: Tick) {
   skip if running
 
-  (@tally, @lit_count, @counted_at) = (Tally.of(await places.read()), await lit.read(), now)
+  balls = await whereabouts.read()
+  @figures = Figures {
+    at: now,
+    tally: Tally.of(balls.map(ball => ball.place)),
+    lit: await lit.read(),
+    gathered_within: gathering.radius(balls),
+  }
 }
 
 action inspect(take setup: Setup, take members: gpu.Buffer<Member>, now: Tick) {

@@ -3,11 +3,12 @@ import gpu
 import shading { Vec2, exp }
 import ./ball { Ball, allowance }
 import ./course { Course }
+import ./gathering { Whereabouts }
 import ./journey { Journey }
 import ./marks { marks_kept }
 import ./patch { Patch }
 import ./setup { Setup }
-import ./tally { Place, shot_size }
+import ./tally { shot_size }
 import ./timetable { Tick, last_tick, ticks_per_meter }
 
 // One ball in this many is a bead. It's drawn larger, so that the eye can follow it in the crowd.
@@ -108,9 +109,12 @@ pub fn Shot.fade_over(self, meters: F32) -> F32 {
 }
 
 // Where each ball is at this moment, for the page to read back and count.
-pub fn Shot.places(self) -> gpu.Buffer<Place> {
+pub fn Shot.whereabouts(self) -> gpu.Buffer<Whereabouts> {
   members = @members
-  gpu.Buffer.filled_by(shot_size, k => members.items()[k].ball.journey.place)
+  gpu.Buffer.filled_by(shot_size, k => {
+    member = members.items()[k]
+    Whereabouts { at: member.rebound.end, place: member.ball.journey.place }
+  })
 }
 
 pub fn Shot.lit_count(self) -> gpu.Value<u32> {

@@ -146,7 +146,7 @@ view Handles() {
       beside = pocket.center - direction_from_middle(pocket.center) * (pocket.radius + 0.1)
       at = framing.fraction_of(beside) * 100
       <span class="held" style.left="{at.x}%" style.top="{at.y}%">
-        {play.tally.at(Place(k + 1)).with_commas()}
+        {play.figures.tally.at(Place(k + 1)).with_commas()}
       </span>
     }
     for k, handle in editing.handles(session.setup) key k {
