@@ -43,6 +43,17 @@ pub fn Ball.is_rolling(self) -> Bool { @journey.is_rolling() }
 
 // Makes the bounces that are due by now.
 pub fn Ball.roll(edit self, course: Course, now: Tick, most_bounces: Size = least_allowance) {
+  _ = @roll_watching(course, now, most_bounces, _ => false)
+}
+
+// The same, and returns whether `is_watched` is true of the mark of any of those bounces.
+pub fn Ball.roll_watching(
+  edit self,
+  course: Course,
+  now: Tick,
+  most_bounces: Size,
+  is_watched: pure fn(Vec2) -> Bool,
+) -> Bool {
   // A pocketed ball stays just as it is, and so does one that's still on its way.
   claim if not old @journey.is_due(now) { identical(self, old self) }
 
@@ -57,18 +68,23 @@ pub fn Ball.roll(edit self, course: Course, now: Tick, most_bounces: Size = leas
     @journey.leg.start == old @journey.leg.end()
   }
 
+  var was_seen = false
   for _ in 0..most_bounces {
-    if not @journey.is_due(now) { return }
+    if not @journey.is_due(now) { break }
 
     @journey.fall(now, @hit.place)
-    if not @is_rolling() { return }
+    if not @is_rolling() { break }
 
     (@from, @heading) = (@target(), reflect(@heading, @hit.normal))
     lean = @heading.cross(@hit.normal).atan2(@heading.dot(@hit.normal))
-    @marks.add(vec2(@hit.rim, 0.5 - lean / pi))
+    mark = vec2(@hit.rim, 0.5 - lean / pi)
+    @marks.add(mark)
+    if is_watched(mark) { was_seen = true }
     @hit = out_of_slit(course.first_hit(@from, @heading), @heading, @hit.normal)
     @journey.turn(now, to_ticks(@hit.distance))
   }
+
+  was_seen
 }
 
 // Goes on by this many bounces, however long they take.

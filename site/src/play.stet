@@ -59,8 +59,8 @@ task play {
     if session.is_dragging { world.show_preview(session.setup) }
 
     is_still = session.is_paused or session.is_dragging
-    world.advance(if is_still { 0 } else { to_ticks(seconds * session.pace) })
     world.brush(brush.stroke, @figures.lit)
+    world.advance(if is_still { 0 } else { to_ticks(seconds * session.pace) })
     graphics.resize_to_display(canvas, most_pixels: 2_500_000)
     world.draw_table(canvas, session.trail_length)
     graphics.resize_to_display(map)

@@ -5,7 +5,6 @@ import ./ball { Ball, allowance }
 import ./course { Course }
 import ./gathering { Whereabouts }
 import ./journey { Journey }
-import ./marks { marks_kept }
 import ./patch { Patch }
 import ./setup { Setup }
 import ./tally { shot_size }
@@ -55,17 +54,26 @@ pub fn Shot.strike(setup: Setup) -> Shot {
   Shot { course, members }
 }
 
-pub fn Shot.advance(edit self, ticks: u32) {
+// Each ball that bounces in the patch on the way is lit, even if it then falls into a pocket. So
+// the length of a step makes no difference to which are.
+pub fn Shot.advance(edit self, ticks: u32, patch: Patch) {
   claim @before == old @now and @now == min(old @now + ticks, last_tick)
 
   (@before, @now) = (@now, min(@now + ticks, last_tick))
   (course, before, now, most_bounces) = (@course, @before, @now, allowance(ticks))
-  @members.each((_, edit member) => member.roll(course, before, now, most_bounces))
+  @members.each((_, edit member) => member.roll(course, patch, before, now, most_bounces))
 }
 
 // No proof can follow a GPU's loop that has floats, so the claims about a step are made for one
 // ball.
-fn Member.roll(edit self, course: Course, before: Tick, now: Tick, most_bounces: u32) {
+fn Member.roll(
+  edit self,
+  course: Course,
+  patch: Patch,
+  before: Tick,
+  now: Tick,
+  most_bounces: u32,
+) {
   claim if not old @ball.is_rolling() { identical(@ball, old @ball) }
   claim if old @ball.journey.leg.start <= now { @ball.journey.leg.start <= now }
   claim if @ball.journey.is_due(now) { Journey.turn.calls.size == most_bounces }
@@ -76,7 +84,7 @@ fn Member.roll(edit self, course: Course, before: Tick, now: Tick, most_bounces:
   leg = @ball.journey.leg
   @marks_before = @ball.marks.total
   @approach = Stretch { start: @ball.position(before), end: @ball.position(now) }
-  @ball.roll(course, now, most_bounces)
+  if @ball.roll_watching(course, now, most_bounces, mark => patch.covers(mark)) { @is_lit = true }
   end = @ball.position(now)
   @rebound = Stretch { start: if @ball.journey.leg != leg { @ball.from } else { end }, end }
 }
@@ -88,15 +96,11 @@ pub fn Shot.turn_back(edit self) {
   @members.each((_, edit member) => member.ball.turn_back(course, now))
 }
 
-// Lights each rolling ball whose latest bounce, or any in the last step, is in the patch. It then
-// stays lit.
+// Lights each rolling ball whose latest bounce is in the patch. It then stays lit.
 pub fn Shot.light_up(edit self, patch: Patch) {
   @members.each((_, edit member) => {
     if not member.ball.is_rolling() { return }
     if member.ball.marks.latest() is some(mark) and patch.covers(mark) { member.is_lit = true }
-    for age in 1..marks_kept {
-      if patch.covers(member.new_mark(u32(age)) else break) { member.is_lit = true }
-    }
   })
 }
 

@@ -10,11 +10,11 @@ import ./tally { Place, Tally }
 test "all hundred thousand balls meet at the oval's other focus" {
   setup = Scene.oval.setup()
   var shot = Shot.strike(setup)
-  shot.advance(1_000_000)
+  shot.advance(1_000_000, Patch([]))
   expect shot.members.items()
     .all(member => (member.ball.position(shot.now) - setup.striker).length() <= 1.00001)
 
-  shot.advance(2_000_000)
+  shot.advance(2_000_000, Patch([]))
   expect shot.members.size == 100_000
   expect shot.members.items()
     .all(member => (member.ball.position(shot.now) - vec2(1.04096, 0)).length() < 0.0001)
@@ -35,12 +35,12 @@ test "the brush lights just the balls that bounced under it, and they stay lit" 
   expect not shot.members.items().any(member => member.is_lit)
 
   // The patch is around the middle of cushion C, at the top, and is 6% as wide as the map.
-  shot.advance(1_200_000)
+  shot.advance(1_200_000, Patch([]))
   shot.light_up(patch)
   lit = shot.members.items().filter(member => member.is_lit)
   expect 5950 < lit.size < 6050 and lit.all(member => member.ball.from.y < -1.1)
 
-  shot.advance(2_300_000)
+  shot.advance(2_300_000, Patch([]))
   shot.light_up(patch)
   expect 11_900 < shot.members.items().count(member => member.is_lit) < 12_100
   shot.put_out_lights()
@@ -62,7 +62,7 @@ test "over millions of bounces, no ball gets out, falls behind the clock or chan
   scene = each(Scene.stadium, Scene.post, Scene.triangle)
   var shot = Shot.strike(Setup { ..scene.setup(), spread: tau })
   for _ in 0..12 {
-    shot.advance(2_000_000)
+    shot.advance(2_000_000, Patch([]))
     for member in shot.members.items() {
       (ball, end) = (member.ball, member.ball.target().to_f64())
       expect distance_outside(scene, end.x, end.y) < 0.000002
@@ -80,7 +80,7 @@ fn sightings(shot: Shot) -> List<Sighting> {
 fn advance_by_the_rules(edit shot: Shot, ticks: u32) {
   (referee, earlier) = (Referee(shot.course), sightings(shot))
   places = shot.members.items().map(member => member.rebound.end)
-  shot.advance(ticks)
+  shot.advance(ticks, Patch([]))
   for k, member in shot.members.items() {
     (before, after) = (earlier[k], sight(member.ball))
     expect is_on_time(after, shot.now)
@@ -134,9 +134,9 @@ test "on an orderly table, every ball that's turned back comes home at the same 
   set_time_limit(5m)
   setup = each(Scene.circle, Scene.triangle).setup()
   var shot = Shot.strike(setup)
-  shot.advance(4_000_000)
+  shot.advance(4_000_000, Patch([]))
   shot.turn_back()
-  shot.advance(4_000_000)
+  shot.advance(4_000_000, Patch([]))
   expect shot.members.items().all(member => (member.rebound.end - setup.striker).length() < 0.001)
 }
 
@@ -144,9 +144,9 @@ test "from a hundred meters, as the help says, they come home to within a centim
   set_time_limit(5m)
   setup = each(Scene.circle, Scene.triangle).setup()
   var shot = Shot.strike(setup)
-  shot.advance(100_000_000)
+  shot.advance(100_000_000, Patch([]))
   shot.turn_back()
-  shot.advance(100_000_000)
+  shot.advance(100_000_000, Patch([]))
   expect shot.members.items().all(member => (member.rebound.end - setup.striker).length() < 0.01)
 }
 
@@ -165,9 +165,9 @@ test "a whole shot keeps the pace in a crack, and a ball that was held there wou
   set_time_limit(5m)
   var shot = Shot.strike(Setup { ..into_a_crack(0), spread: 0.175 })
   struck = shot.members.items().map(member => member.ball)
-  shot.advance(1_050_000)
+  shot.advance(1_050_000, Patch([]))
   expect sightings(shot).all(seen => is_on_time(seen, shot.now))
-  for _ in 0..20 { shot.advance(16_667) }
+  for _ in 0..20 { shot.advance(16_667, Patch([])) }
   expect sightings(shot).all(seen => is_on_time(seen, shot.now))
 
   referee = Referee(shot.course)
@@ -201,15 +201,19 @@ test "no ball stays stuck in a slit that's a few micrometers wide" {
   }
 }
 
+fn between_three_posts() -> Setup {
+  posts = List.filled_by(3, k => Disc { center: direction(F32(k) * tau / 3) * 0.126, radius: 0.11 })
+  Setup { ..Scene.post.setup(), posts, striker: Vec2.zero() }
+}
+
 // A frame of a quarter of a second, at the fastest pace, has some 180 bounces for each ball.
 test "slow frames don't slow down a shot that's shut in between three posts" {
   set_time_limit(5m)
-  posts = List.filled_by(3, k => Disc { center: direction(F32(k) * tau / 3) * 0.126, radius: 0.11 })
-  setup = Setup { ..Scene.post.setup(), posts, striker: Vec2.zero() }
+  setup = between_three_posts()
   expect setup.is_playable()
 
   var shot = Shot.strike(setup)
-  shot.advance(4_000_000)
+  shot.advance(4_000_000, Patch([]))
   expect sightings(shot).count(seen => is_on_time(seen, shot.now)) > 99_900
   expect sightings(shot).all(seen => seen.to.length() < 0.07)
 }
@@ -254,24 +258,25 @@ test "the brush lights a ball that bounces under it, and again in the same frame
   }
 
   var shot = Shot.strike(setup)
-  shot.advance(fast_step)
-  shot.light_up(Patch([vec2(0.47, 0.25)]))
+  shot.advance(fast_step, Patch([vec2(0.47, 0.25)]))
   expect shot.members.items().all(member => member.is_lit)
 }
 
 fn lit_after(setup: Setup, patch: Patch, steps: Int, step: u32) -> List<Bool> {
   var shot = Shot.strike(setup)
   for _ in 0..steps {
-    shot.advance(step)
+    shot.advance(step, patch)
     shot.light_up(patch)
   }
 
-  shot.members.items().map(member => member.is_lit and member.ball.is_rolling())
+  shot.members.items().map(member => member.is_lit)
 }
 
+// That goes for those that have fallen since, and for those that bounce 180 times in the long
+// frame.
 test "the same balls are lit, however long the frames are" {
   set_time_limit(5m)
-  setup = each(Scene.all).setup()
+  setup = each(Scene.all.map(scene => scene.setup()) + [between_three_posts()])
   patch = Patch([vec2(0, 0.2), vec2(0.3, 0.8), vec2(0.7, 0.3), vec2(1, 0.7)])
   (slow, fast) =
     (lit_after(setup, patch, 15, fast_step), lit_after(setup, patch, 1, 15 * fast_step))

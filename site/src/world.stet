@@ -43,7 +43,7 @@ pub fn World.new(setup: Setup) -> World {
   }
 }
 
-pub fn World.advance(edit self, ticks: u32) { @shot.advance(ticks) }
+pub fn World.advance(edit self, ticks: u32) { @shot.advance(ticks, @patch) }
 
 pub fn World.turn_back(edit self) { @shot.turn_back() }
 
