@@ -1,26 +1,45 @@
-// A picture that gathers light from frame to frame, as a long exposure does.
+// A picture that gathers light from step to step, as a long exposure does.
 import graphics as g
-import shading { black, transparent }
+import shading { Rgb, transparent }
 
-// Fades the film that has this key to the fraction `kept`, and adds what `draw` draws. Read the
-// result with `load`.
-//
 // Faint light that's added to bright light would be lost in 16 bits, and not every GPU can blend in
-// 32. So each frame's light is gathered by itself, and then added in one go.
-pub fn expose(edit frame: g.Frame, key: Size, kept: F32, draw: fn(edit g.RenderPass)) -> g.Texture {
-  (width, height) = (frame.width, frame.height)
-  fresh = frame.render_to_texture(width, height, transparent, draw)
-  frame.render_to_persistent_texture(
-    key,
-    width,
-    height,
-    format: :rgba32_float,
-    (edit pass, before) => {
-      fraction = if (before.width, before.height) == (width, height) { kept } else { 0 }
-      pass.fill(pixel => {
-        (x, y) = (pixel.column(), pixel.row())
-        before.load(x, y).rgb() * fraction + fresh.load(x, y).rgb()
-      })
-    },
+// 32. So each step's light is gathered by itself in `fresh`, and then added in one go. That's drawn
+// on `spare`, which changes places with `picture`.
+pub type Film { pub readonly picture: g.Texture, spare: g.Texture, fresh: g.Texture }
+
+pub fn Film.new(width: g.Extent, height: g.Extent) -> Film {
+  Film {
+    picture: blank(width, height, :rgba32_float),
+    spare: blank(width, height, :rgba32_float),
+    fresh: blank(width, height, :rgba16_float),
+  }
+}
+
+fn blank(width: g.Extent, height: g.Extent, format: g.Format) -> g.Texture {
+  sampler = g.Sampler { repeats: false, srgb: false, mipmaps: false }
+  g.create_texture_by_drawing(width, height, transparent, (edit _pass) => {}, format, sampler)
+}
+
+// A film that has to change its size starts afresh.
+pub fn Film.fit(edit self, width: g.Extent, height: g.Extent) {
+  if (@picture.width, @picture.height) != (width, height) { self = Film(width, height) }
+}
+
+pub fn Film.wipe(edit self) {
+  @picture.redraw(transparent, (edit _pass) => {})
+}
+
+// Fades the picture to the fraction `kept`, and adds what `draw` draws.
+pub fn Film.expose(edit self, kept: F32, draw: fn(edit g.RenderPass)) {
+  (before, fresh) = (@picture, @fresh)
+  fresh.redraw(transparent, draw)
+  @spare.redraw(
+    transparent,
+    (edit pass) => pass.fill(pixel => light_at(before, pixel) * kept + light_at(fresh, pixel)),
   )
+  swap(edit @picture, edit @spare)
+}
+
+pub fn light_at(picture: g.Texture, pixel: g.Fragment) -> Rgb {
+  picture.load(pixel.column(), pixel.row()).rgb()
 }

@@ -1,7 +1,6 @@
 // The loop that moves the world on and draws it, and the figures that it reads back for the page.
 import browser
 import gpu
-import graphics
 import ./brush
 import ./gathering { Whereabouts }
 import ./inspection { Inspector, Snapshot }
@@ -55,15 +54,17 @@ task play {
     last_frame = now
     if replace(edit strikes, session.strikes) != session.strikes { world = new_world() }
 
-    if session.take_turn_back() { world.turn_back() }
-    if session.is_dragging { world.show_preview(session.setup) }
-
-    is_still = session.is_paused or session.is_dragging
+    world.fit(canvas, map)
     world.brush(brush.stroke, @figures.lit)
-    world.advance(if is_still { 0 } else { to_ticks(seconds * session.pace) })
-    graphics.resize_to_display(canvas, most_pixels: 2_500_000)
-    world.draw_table(canvas, session.trail_length)
-    graphics.resize_to_display(map)
+    if session.take_turn_back() { world.turn_back() }
+    if session.is_dragging {
+      world.show_preview(session.setup)
+    } else {
+      ticks = if session.is_paused { 0 } else { to_ticks(seconds * session.pace) }
+      world.advance(ticks, session.trail_length)
+    }
+
+    world.draw_table(canvas)
     world.draw_map(map)
     if now - last_count >= time_between_counts {
       last_count = now

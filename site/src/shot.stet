@@ -107,9 +107,9 @@ pub fn Shot.light_up(edit self, patch: Patch) {
 pub fn Shot.put_out_lights(edit self) { @members.each((_, edit member) => member.is_lit = false) }
 
 // How much is left after the last step of something that fades to about a third over this many
-// meters. Nothing is left of an earlier shot.
+// meters.
 pub fn Shot.fade_over(self, meters: F32) -> F32 {
-  if @before == 0 { 0 } else { exp(F32(@before - @now) / ticks_per_meter / meters) }
+  exp(F32(@before - @now) / ticks_per_meter / meters)
 }
 
 // Where each ball is at this moment, for the page to read back and count.

@@ -14,21 +14,19 @@ import ./preview { Preview }
 import ./setup { Setup }
 import ./shot { Shot }
 import ./swarm
+import ./traces { Traces }
 import ./white_ball { Track }
 
-const trails_key = 0
-const bounces_key = 1
 const with_mipmaps = g.Sampler { repeats: false, srgb: false }
 
-// While there's a preview, it's drawn in place of the shot. `is_repainted` is true for the one
-// frame in which a new stroke of the brush changes the balls' colors.
+// While there's a preview, it's drawn in place of the shot.
 pub type World {
   pub readonly shot: Shot,
+  traces: Traces,
   furniture: Furniture,
   track: Track,
   patch: Patch,
   palette: Palette = palette.plain,
-  is_repainted: Bool = false,
   preview: Preview? = none,
 }
 
@@ -37,13 +35,24 @@ pub fn World.new(setup: Setup) -> World {
 
   World {
     shot: Shot.strike(setup),
+    traces: Traces(),
     furniture: Furniture(setup),
     track: Track(Path.of(setup)),
     patch: Patch([]),
   }
 }
 
-pub fn World.advance(edit self, ticks: u32) { @shot.advance(ticks, @patch) }
+pub fn World.fit(edit self, table: HTMLCanvasElement, map: HTMLCanvasElement) {
+  g.resize_to_display(table, most_pixels: 2_500_000)
+  g.resize_to_display(map)
+  @traces.fit(table, map)
+}
+
+pub fn World.advance(edit self, ticks: u32, trail_length: F32) {
+  @shot.advance(ticks, @patch)
+  @traces.add_trails(@shot, @palette, trail_length)
+  @traces.add_bounces(@shot)
+}
 
 pub fn World.turn_back(edit self) { @shot.turn_back() }
 
@@ -57,9 +66,9 @@ pub fn World.show_preview(edit self, setup: Setup) {
 // Lights the balls that have bounced under the stroke. A stroke that doesn't go on from the last
 // one starts afresh.
 pub fn World.brush(edit self, stroke: [Vec2], lit_count: Int) {
-  @is_repainted = stroke.first() != @patch.stroke.first() or stroke.size < @patch.stroke.size
-  if @is_repainted {
+  if stroke.first() != @patch.stroke.first() or stroke.size < @patch.stroke.size {
     @shot.put_out_lights()
+    @traces.wipe_trails()
     @palette = palette.plain
   }
 
@@ -70,11 +79,10 @@ pub fn World.brush(edit self, stroke: [Vec2], lit_count: Int) {
   @palette = @palette.brushed(lit_count)
 }
 
-// A trail fades to about a third over `trail_length` meters.
-pub fn World.draw_table(self, canvas: HTMLCanvasElement, trail_length: F32) {
+pub fn World.draw_table(self, canvas: HTMLCanvasElement) {
   var frame = g.Frame.new(canvas)
   view = Framing(F64(frame.width), F64(frame.height))
-  balls = @gather_light(edit frame, view, trail_length)
+  balls = @gather_light(edit frame, view)
   glow = light.glow_of(edit frame, balls)
   furniture = @furniture
   frame.render_to_screen(black, (edit pass) => {
@@ -90,7 +98,7 @@ pub fn World.draw_table(self, canvas: HTMLCanvasElement, trail_length: F32) {
   })
 }
 
-fn World.gather_light(self, edit frame: g.Frame, view: Framing, trail_length: F32) -> g.Texture {
+fn World.gather_light(self, edit frame: g.Frame, view: Framing) -> g.Texture {
   (width, height) = (frame.width, frame.height)
   if @preview is some(preview) {
     return frame.render_to_texture(
@@ -105,15 +113,10 @@ fn World.gather_light(self, edit frame: g.Frame, view: Framing, trail_length: F3
     )
   }
 
-  kept = if @is_repainted { 0 } else { @shot.fade_over(trail_length) }
-  trails = film.expose(edit frame, trails_key, kept, (edit pass) => {
-    pass.camera = view.camera
-    swarm.draw_trails(edit pass, @shot, @palette, view, trail_length.pow(-0.8))
-  })
-
+  trails = @traces.trails.picture
   frame.render_to_texture(width, height, transparent, sampler: with_mipmaps, (edit pass) => {
     pass.camera = view.camera
-    pass.fill(pixel => trails.load(pixel.column(), pixel.row()).rgb())
+    pass.fill(pixel => film.light_at(trails, pixel))
     swarm.draw_balls(edit pass, @shot, @palette, view)
     swarm.draw_beads(edit pass, @shot, @palette.for_beads(), view)
   })
@@ -144,14 +147,10 @@ fn World.gather_bounces(self, edit frame: g.Frame, pixel_size: F32) -> g.Texture
   }
 
   dimming: F32 = if @patch.is_empty() { 1 } else { 0.45 }
-  earlier = film.expose(edit frame, bounces_key, @shot.fade_over(plot.memory), (edit pass) => {
-    pass.camera = plot.camera
-    plot.draw_new_bounces(edit pass, @shot, pixel_size)
-  })
-
+  earlier = @traces.bounces.picture
   frame.render_to_texture(frame.width, frame.height, transparent, (edit pass) => {
     pass.camera = plot.camera
-    pass.fill(pixel => earlier.load(pixel.column(), pixel.row()).rgb() * dimming)
+    pass.fill(pixel => film.light_at(earlier, pixel) * dimming)
     plot.draw_latest_bounces(edit pass, @shot, @palette, pixel_size)
   })
 }

@@ -1,0 +1,37 @@
+// What a shot has left behind it: its trails on the table, and its bounces on the map.
+import browser
+import graphics as g
+import ./film { Film }
+import ./framing { Framing }
+import ./palette { Palette }
+import ./plot
+import ./shot { Shot }
+import ./swarm
+
+pub type Traces { pub readonly trails: Film, pub readonly bounces: Film }
+
+pub fn Traces.new() -> Traces { Traces { trails: Film(1, 1), bounces: Film(1, 1) } }
+
+pub fn Traces.fit(edit self, table: HTMLCanvasElement, map: HTMLCanvasElement) {
+  @trails.fit(g.Extent(table.width), g.Extent(table.height))
+  @bounces.fit(g.Extent(map.width), g.Extent(map.height))
+}
+
+pub fn Traces.wipe_trails(edit self) { @trails.wipe() }
+
+// Adds the shot's last step. A trail fades to about a third over `trail_length` meters.
+pub fn Traces.add_trails(edit self, shot: Shot, palette: Palette, trail_length: F32) {
+  view = Framing(F64(@trails.picture.width), F64(@trails.picture.height))
+  @trails.expose(shot.fade_over(trail_length), (edit pass) => {
+    pass.camera = view.camera
+    swarm.draw_trails(edit pass, shot, palette, view, trail_length.pow(-0.8))
+  })
+}
+
+pub fn Traces.add_bounces(edit self, shot: Shot) {
+  pixel_size = 1 / F32(@bounces.picture.height)
+  @bounces.expose(shot.fade_over(plot.memory), (edit pass) => {
+    pass.camera = plot.camera
+    plot.draw_new_bounces(edit pass, shot, pixel_size)
+  })
+}
