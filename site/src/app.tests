@@ -79,7 +79,7 @@ test "the pace sets how fast the clock runs, and a pause stops it" {
   expect counts(tab)[2] == "5.0 m" and tab.is_visible("4.0 m/s")
   tab.click("Pause")
   wait(1s)
-  expect counts(tab)[2] == "5.0 m"
+  expect counts(tab)[2] == "5.000 m"
   tab.click("Play")
   wait(1s)
   expect counts(tab)[2] == "9.0 m"

@@ -82,15 +82,22 @@ test "on the GPU, the balls keep the rules on a reshaped table, and when they're
   tab.click("Turn back")
   back = film(4)
   expect_the_rules(back)
+
+  // The turn is made at the next whole millimeter, and a few balls bounce before that.
+  mark = out[5].now.ceil_div(1000) * 1000
+  var turns_seen = 0
   for k, seen in out[5].balls {
     turned = back[0].balls[k]
     if seen.place != 0 {
       expect turned == seen
-    } else if turned.start == out[5].now {
-      expect turned.heading == -seen.heading
-        and (turned.from - out[5].drawn_at[k]).length() < 0.000001
+    } else if turned.start == mark and seen.start + seen.length > mark {
+      at_mark = out[5].drawn_at[k] + seen.heading * (F32(mark - out[5].now) / 1e6)
+      expect turned.heading == -seen.heading and (turned.from - at_mark).length() < 0.000001
+      turns_seen += 1
     }
   }
+
+  expect turns_seen > 100
 }
 
 test "on the GPU, every ball that's turned back in the triangle comes home at the same time" {

@@ -4,7 +4,7 @@ import ./play { Figures }
 import ./repeats
 import ./session
 import ./tally { shot_size }
-import ./timetable { ticks_per_meter }
+import ./timetable { Tick, ticks_per_meter }
 
 pub view Counts() {
   Figures { at, tally, gathered_within, .. } = play.figures
@@ -12,13 +12,18 @@ pub view Counts() {
   <dl class="counts">
     <div><dt>"On the table"</dt><dd>{tally.rolling().with_commas()}</dd></div>
     <div><dt>"In pockets"</dt><dd>{tally.pocketed().with_commas()}</dd></div>
-    <div><dt>"Rolled"</dt><dd>"{(F64(at) / ticks_per_meter).to_fixed(1)} m"</dd></div>
+    <div><dt>"Rolled"</dt><dd>{in_meters(at)}</dd></div>
     <div>
       <dt>"Gathered within"</dt>
       <dd id="gathered">{gathered_within.map(in_millimeters) else "–"}</dd>
     </div>
   </dl>
   <meter aria-label="Balls on the table" max={shot_size} value={tally.rolling()}></meter>
+}
+
+// Millimeters would only be a blur while the shot plays.
+pub fn in_meters(moment: Tick) -> Text {
+  "{(F64(moment) / ticks_per_meter).to_fixed(if session.is_paused { 3 } else { 1 })} m"
 }
 
 fn in_millimeters(meters: F64) -> Text {

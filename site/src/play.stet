@@ -35,6 +35,7 @@ task find_gpu {
     if @has_gpu == true {
       await gpu.lost()
       count.stop()
+      session.start_over()
       @has_gpu = none
     }
 
@@ -56,12 +57,11 @@ task play {
 
     world.fit(canvas, map)
     world.brush(brush.stroke, @figures.lit)
-    if session.take_turn_back() { world.turn_back() }
     if session.is_dragging {
       world.show_preview(session.setup)
     } else {
-      ticks = if session.is_paused { 0 } else { to_ticks(seconds * session.pace) }
-      world.advance(ticks, session.trail_length)
+      if not session.is_paused { session.play_on(to_ticks(seconds * session.pace)) }
+      world.advance(session.timeline, session.trail_length)
     }
 
     world.draw_table(canvas)

@@ -6,6 +6,7 @@ import ./brush
 import ./scenes { Scene }
 import ./search
 import ./setup { Playable, Setup }
+import ./timeline { Timeline }
 
 // These are checked as the page is built.
 const scene_tables: List<Playable> = Scene.all.map(scene => {
@@ -38,7 +39,7 @@ pub live has_search_failed = @searched_in_vain == @setup
 // The play loop strikes a new shot whenever this changes.
 pub var strikes = 0
 pub var is_paused = false
-var is_turning_back = false
+pub var timeline = Timeline()
 
 // The page goes from table to table by itself, until the person takes a hand.
 pub var is_touring = @scene is not none
@@ -78,16 +79,19 @@ pub fn stop_tour() { @is_touring = false }
 
 pub fn strike() {
   @strikes += 1
-  (@is_paused, @is_turning_back) = (false, false)
+  @is_paused = false
+  start_over()
 }
+
+pub fn start_over() { @timeline = Timeline() }
+
+pub fn play_on(ticks: u32) { @timeline.play(ticks) }
 
 pub fn turn_back() {
   stop_tour()
-  (@is_paused, @is_turning_back) = (false, not @is_turning_back)
+  @is_paused = false
+  @timeline.turn_back()
 }
-
-// Whether the balls should be turned back. It's true only once for each request.
-pub fn take_turn_back() -> Bool { replace(edit @is_turning_back, false) }
 
 pub fn show(choice: Scene) {
   prepare_for(choice)
@@ -149,7 +153,10 @@ pub fn find_repeat() {
   }
 }
 
-pub fn toggle_pause() { @is_paused = not @is_paused }
+pub fn toggle_pause() {
+  @is_paused = not @is_paused
+  @timeline.settle()
+}
 
 pub fn set_spread(notch: Int) {
   if spreads.get(notch) is some(degrees) {

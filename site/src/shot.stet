@@ -8,6 +8,7 @@ import ./journey { Journey }
 import ./patch { Patch }
 import ./setup { Setup }
 import ./tally { shot_size }
+import ./timeline { Timeline }
 import ./timetable { Tick, last_tick, ticks_per_meter }
 
 // One ball in this many is a bead. It's drawn larger, so that the eye can follow it in the crowd.
@@ -31,17 +32,19 @@ pub data Member {
 // A bounce of the last step, counting back from the latest.
 pub fn Member.new_mark(self, age: u32) -> Vec2? { @ball.marks.since(@marks_before, age) }
 
-// The last step took the clock from `before` to `now`.
+// The last step took the clock from `before` to `now`. The balls were turned back at each of
+// `turns`.
 pub type Shot {
   pub readonly course: Course,
   pub readonly members: gpu.Buffer<Member>,
   pub readonly before: Tick = 0,
   pub readonly now: Tick = 0,
+  pub readonly turns: List<Tick> = [],
 }
   claim @members.size == shot_size
 
 pub fn Shot.strike(setup: Setup) -> Shot {
-  claim result.now == 0
+  claim result.now == 0 and result.turns.is_empty()
 
   (course, fan) = (setup.course(), setup.fan())
   members = gpu.Buffer.filled_by(shot_size, k => {
@@ -58,6 +61,7 @@ pub fn Shot.strike(setup: Setup) -> Shot {
 // the length of a step makes no difference to which are.
 pub fn Shot.advance(edit self, ticks: u32, patch: Patch) {
   claim @before == old @now and @now == min(old @now + ticks, last_tick)
+  claim @turns == old @turns
 
   (@before, @now) = (@now, min(@now + ticks, last_tick))
   (course, before, now, most_bounces) = (@course, @before, @now, allowance(ticks))
@@ -90,10 +94,37 @@ fn Member.roll(
 }
 
 pub fn Shot.turn_back(edit self) {
-  claim @now == old @now
+  claim @now == old @now and @turns == old @turns + [@now]
 
   (course, now) = (@course, @now)
   @members.each((_, edit member) => member.ball.turn_back(course, now))
+  @turns.push(now)
+}
+
+// Whether going on from here comes to the timeline's moment, with just the turns that it marks.
+pub fn Shot.leads_to(self, timeline: Timeline) -> Bool {
+  @turns.size <= timeline.turns.size
+    and timeline.turns[..@turns.size] == @turns
+    and @now <= @next_stop(timeline)
+}
+
+pub fn Shot.is_at(self, timeline: Timeline) -> Bool {
+  @leads_to(timeline) and @now == timeline.now and not @is_due_to_turn(timeline)
+}
+
+fn Shot.is_due_to_turn(self, timeline: Timeline) -> Bool { timeline.turns.get(@turns.size) == @now }
+
+fn Shot.next_stop(self, timeline: Timeline) -> Tick {
+  min(timeline.turns.get(@turns.size) else timeline.now, timeline.now)
+}
+
+// A step ends at the next mark, and the one after begins with the turn. Playing and jumping both go
+// by this, so the same shaders do the same sums for each ball, wherever the steps fall.
+pub fn Shot.step_toward(edit self, timeline: Timeline, most_ticks: u32, patch: Patch) {
+  require @leads_to(timeline)
+
+  if @is_due_to_turn(timeline) { @turn_back() }
+  @advance(u32(min(@next_stop(timeline) - @now, most_ticks)), patch)
 }
 
 // Lights each rolling ball whose latest bounce is in the patch. It then stays lit.

@@ -282,3 +282,24 @@ test "the same balls are lit, however long the frames are" {
     (lit_after(setup, patch, 15, fast_step), lit_after(setup, patch, 1, 15 * fast_step))
   expect List.filled_by(shot_size, k => k).count(k => slow[k] != fast[k]) == 0
 }
+
+test "a shot turns at each mark that it passes, wherever its steps fall" {
+  set_time_limit(5m)
+  setup = Scene.post.setup()
+  var timeline = Timeline(), by_hand = Shot.strike(setup)
+  for ticks in [u32(0), 1_500_000, 1000, 2_000_000] {
+    timeline.play(ticks)
+    timeline.turn_back()
+    by_hand.advance(ticks, Patch([]))
+    by_hand.turn_back()
+  }
+
+  timeline.play(3_000_000)
+  by_hand.advance(3_000_000, Patch([]))
+
+  stride = each(u32(333_333), 500_000, 9_000_000)
+  var shot = Shot.strike(setup)
+  while not shot.is_at(timeline) { shot.step_toward(timeline, stride, Patch([])) }
+  expect shot.turns == [0, 1_500_000, 1_501_000, 3_501_000] and shot.now == 6_501_000
+  expect sightings(shot) == sightings(by_hand)
+}

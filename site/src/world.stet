@@ -14,6 +14,7 @@ import ./preview { Preview }
 import ./setup { Setup }
 import ./shot { Shot }
 import ./swarm
+import ./timeline { Timeline }
 import ./traces { Traces }
 import ./white_ball { Track }
 
@@ -48,13 +49,15 @@ pub fn World.fit(edit self, table: HTMLCanvasElement, map: HTMLCanvasElement) {
   @traces.fit(table, map)
 }
 
-pub fn World.advance(edit self, ticks: u32, trail_length: F32) {
-  @shot.advance(ticks, @patch)
-  @traces.add_trails(@shot, @palette, trail_length)
-  @traces.add_bounces(@shot)
+// Plays on to the timeline's moment. That's one step, and another for each mark on the way.
+pub fn World.advance(edit self, timeline: Timeline, trail_length: F32) {
+  loop {
+    @shot.step_toward(timeline, u32.max_value(), @patch)
+    @traces.add_trails(@shot, @palette, trail_length)
+    @traces.add_bounces(@shot)
+    if @shot.is_at(timeline) { return }
+  }
 }
-
-pub fn World.turn_back(edit self) { @shot.turn_back() }
 
 pub fn World.show_preview(edit self, setup: Setup) {
   proved require setup.is_playable()
