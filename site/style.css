@@ -44,6 +44,12 @@ canvas { position: absolute; inset: 0; width: 100%; height: 100%; }
 .stage.erasing .handle { pointer-events: none; }
 
 main > footer { grid-area: footer; display: grid; gap: 0.5rem; padding: 0 1.25rem 0.6rem; }
+.timeline { display: grid; grid-template: "track go" auto "notes notes" 1.1rem / minmax(0, 1fr) auto; align-items: center; gap: 0 0.75rem; }
+.timeline form { grid-area: go; display: flex; flex-flow: row; align-items: center; gap: 0.25rem; }
+.timeline form input { width: 5.5rem; }
+.timeline p { grid-area: notes; margin: 0; font-size: 0.8rem; line-height: 1; white-space: nowrap; }
+.progress { color: var(--brass); text-align: center; }
+.refusal { justify-self: end; background: #090a11; color: #ff9d8f; }
 .caption { margin: 0; min-height: 1.4em; text-align: center; font: italic 1.05rem/1.4 Georgia, "Iowan Old Style", serif; color: #c5cadd; }
 .advice { margin: 0; text-align: center; color: var(--faint); font-size: 0.85rem; }
 .toolbar { display: flex; flex-wrap: wrap; justify-content: center; gap: 0.5rem 1.5rem; }

@@ -10,6 +10,7 @@ import ./panel
 import ./scenes { Scene }
 import ./session
 import ./stage
+import ./timeline_bar
 
 with Inspector = Nobody {}
 
@@ -21,6 +22,7 @@ view Page() {
     </header>
     <stage.Stage/>
     <footer>
+      <timeline_bar.TimelineBar/>
       <p class="caption">{session.scene.map(scenes.caption) else "A table of your own."}</p>
       <Toolbar/>
       <p class="advice">{stage.advice}</p>

@@ -15,6 +15,15 @@ pub fn Film.new(width: g.Extent, height: g.Extent) -> Film {
   }
 }
 
+pub fn Film.blank_like(self) -> Film { Film(@picture.width, @picture.height) }
+
+// A plain copy would share its textures.
+pub fn Film.duplicate(self) -> Film {
+  (original, film) = (@picture, @blank_like())
+  film.picture.redraw(transparent, (edit pass) => pass.fill(pixel => light_at(original, pixel)))
+  film
+}
+
 fn blank(width: g.Extent, height: g.Extent, format: g.Format) -> g.Texture {
   sampler = g.Sampler { repeats: false, srgb: false, mipmaps: false }
   g.create_texture_by_drawing(width, height, transparent, (edit _pass) => {}, format, sampler)

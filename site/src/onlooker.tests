@@ -1,6 +1,6 @@
 // Helpers for the tests that open the page. The GPU is drawn in software, at about a frame a
 // second, so nothing is drawn until a test looks.
-import test_tabs { BrowserTab, TestColor, css, open_blank_tab, wait }
+import test_tabs { BrowserTab, TestColor, becomes_true, css, open_blank_tab, wait }
 
 pub const frame = 250ms
 
@@ -62,6 +62,23 @@ pub fn is_wood(color: TestColor) -> Bool { 35 < color.r < 110 and color.r > colo
 pub fn counts(tab: BrowserTab) -> List<Text> { tab.texts(css(".counts dd:not(#gathered)")) }
 
 pub fn gathered(tab: BrowserTab) -> Text { tab.texts(css("#gathered"))[0] }
+
+pub fn type_distance(tab: BrowserTab, meters: Str) {
+  tab.type("Distance in meters", meters)
+  tab.press("enter")
+}
+
+pub fn is_on_the_way(tab: BrowserTab) -> Bool { tab.has_text(css(".timeline"), "Going to") }
+
+pub fn wait_to_arrive(tab: BrowserTab) {
+  wait(frame)
+  expect becomes_true(1m, () => not is_on_the_way(tab))
+}
+
+pub fn go_to(tab: BrowserTab, meters: Str) {
+  type_distance(tab, meters)
+  wait_to_arrive(tab)
+}
 
 pub fn number_in(text: Str) -> Int {
   text.replace(",", "").to_int() else panic("it isn't a number")

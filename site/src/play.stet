@@ -24,6 +24,9 @@ pub data Figures { at: Tick = 0, tally: Tally = Tally(), lit: Int = 0, gathered_
 
 pub var figures = Figures {}
 
+// Whether the moment that was asked for is still being worked out.
+pub var is_on_the_way = false
+
 pub fn use_table_canvas(canvas: HTMLCanvasElement) { @table_canvas = canvas }
 
 pub fn use_map_canvas(canvas: HTMLCanvasElement) { @map_canvas = canvas }
@@ -36,7 +39,7 @@ task find_gpu {
       await gpu.lost()
       count.stop()
       session.start_over()
-      @has_gpu = none
+      (@has_gpu, @is_on_the_way) = (none, false)
     }
 
     await sleep(2s)
@@ -57,16 +60,22 @@ task play {
 
     world.fit(canvas, map)
     world.brush(brush.stroke, @figures.lit)
+    was_on_the_way = @is_on_the_way
+    @is_on_the_way =
+      not session.is_dragging and not world.catch_up(session.timeline, session.trail_length)
     if session.is_dragging {
       world.show_preview(session.setup)
-    } else {
+    } else if not @is_on_the_way {
       if not session.is_paused { session.play_on(to_ticks(seconds * session.pace)) }
       world.advance(session.timeline, session.trail_length)
     }
 
     world.draw_table(canvas)
     world.draw_map(map)
-    if now - last_count >= time_between_counts {
+
+    // The figures of a moment that's been gone to or paused at don't wait their turn.
+    are_figures_due = (session.is_paused or was_on_the_way) and @figures.at != world.shot.now
+    if are_figures_due and not count.running or now - last_count >= time_between_counts {
       last_count = now
       count(world.shot.whereabouts(), world.shot.lit_count(), world.shot.now)
       if wishes is :one_ball_in(spacing) {

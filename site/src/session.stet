@@ -6,7 +6,7 @@ import ./brush
 import ./scenes { Scene }
 import ./search
 import ./setup { Playable, Setup }
-import ./timeline { Timeline }
+import ./timeline { Stop, Timeline }
 
 // These are checked as the page is built.
 const scene_tables: List<Playable> = Scene.all.map(scene => {
@@ -86,6 +86,12 @@ pub fn strike() {
 pub fn start_over() { @timeline = Timeline() }
 
 pub fn play_on(ticks: u32) { @timeline.play(ticks) }
+
+pub fn go_to(stop: Stop) {
+  stop_tour()
+  @is_paused = true
+  @timeline.go_to(stop)
+}
 
 pub fn turn_back() {
   stop_tour()

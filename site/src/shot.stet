@@ -6,7 +6,7 @@ import ./course { Course }
 import ./gathering { Whereabouts }
 import ./journey { Journey }
 import ./patch { Patch }
-import ./setup { Setup }
+import ./setup { Fan, Setup }
 import ./tally { shot_size }
 import ./timeline { Timeline }
 import ./timetable { Tick, last_tick, ticks_per_meter }
@@ -36,6 +36,7 @@ pub fn Member.new_mark(self, age: u32) -> Vec2? { @ball.marks.since(@marks_befor
 // `turns`.
 pub type Shot {
   pub readonly course: Course,
+  fan: Fan,
   pub readonly members: gpu.Buffer<Member>,
   pub readonly before: Tick = 0,
   pub readonly now: Tick = 0,
@@ -46,7 +47,20 @@ pub type Shot {
 pub fn Shot.strike(setup: Setup) -> Shot {
   claim result.now == 0 and result.turns.is_empty()
 
-  (course, fan) = (setup.course(), setup.fan())
+  struck(setup.course(), setup.fan())
+}
+
+// The same shot at the moment of its strike, with the same balls lit.
+pub fn Shot.struck_again(self) -> Shot {
+  claim result.now == 0 and result.turns.is_empty()
+
+  var shot = struck(@course, @fan)
+  members = @members
+  shot.members.each((k, edit member) => member.is_lit = members.items()[k].is_lit)
+  shot
+}
+
+fn struck(course: Course, fan: Fan) -> Shot {
   members = gpu.Buffer.filled_by(shot_size, k => {
     tint = F32(k) / shot_size
     ball = Ball.strike(course, fan.from, fan.heading(tint))
@@ -54,7 +68,7 @@ pub fn Shot.strike(setup: Setup) -> Shot {
     Member { ball, tint, approach: still, rebound: still }
   })
 
-  Shot { course, members }
+  Shot { course, fan, members }
 }
 
 // Each ball that bounces in the patch on the way is lit, even if it then falls into a pocket. So

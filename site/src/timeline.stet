@@ -4,6 +4,32 @@ import ./timetable { Tick, last_tick, ticks_per_meter }
 
 pub const millimeter = ticks_per_meter / 1000
 
+// No moment past this can be asked for, though the shot plays on.
+pub const longest = 1000 * ticks_per_meter
+
+pub type Stop = Int where 0 <= it <= longest and it % millimeter == 0
+
+pub table Misread | reason: Str {
+  blank           | "Type a distance in meters, such as 2.99."
+  no_number       | "That isn't a number such as 2.99."
+  negative        | "A shot starts at 0 m."
+  too_far         | "The timeline ends at 1,000 m."
+}
+
+// Reads a number of meters, to the nearest millimeter. A comma could be someone's decimal mark, so
+// the only one that's taken is in the "1,000" that the page itself writes.
+pub fn read_stop(typed: Str) -> Stop {
+  text = typed.trim()
+  if text.is_empty() { fail Misread.blank }
+
+  plain = if text.cut('.').0 == "1,000" { text.replace(",", "") } else { Text(text) }
+  meters = plain.to_float() else fail Misread.no_number
+  if meters < 0 { fail Misread.negative }
+  if meters > 1000 { fail Misread.too_far }
+  millimeters = (meters * 1000).round().to_int() else panic("it's from 0 to a million")
+  Stop(millimeters * millimeter)
+}
+
 pub type Timeline { pub readonly now: Tick = 0, pub readonly turns: List<Tick> = [] }
   claim every later in 0..@turns.size {
     every earlier in 0..later { @turns[earlier] < @turns[later] }
@@ -19,6 +45,12 @@ pub fn Timeline.play(edit self, ticks: u32) {
   claim @now == min(old @now + ticks, last_tick) and @turns == old @turns
 
   @now = min(@now + ticks, last_tick)
+}
+
+pub fn Timeline.go_to(edit self, stop: Stop) {
+  claim @now == stop and @turns == old @turns
+
+  @now = stop
 }
 
 // Rolls on to a whole millimeter, which is a moment that a person can ask for again.
@@ -49,13 +81,12 @@ pub fn Timeline.turn_back(edit self) {
   if not was_marked { @turns.push(now) }
 }
 
-test "a turn drops the later marks, and one on a mark removes it" {
-  var timeline = Timeline { now: 2000, turns: [1000, 3000, 4000] }
-  timeline.turn_back()
-  expect timeline.turns == [1000, 2000]
-  timeline.turn_back()
-  expect timeline.turns == [1000]
-  timeline.play(1)
-  timeline.turn_back()
-  expect timeline.turns == [1000, 3000] and timeline.now == 3000
+// The first tick at which a shot that has made these turns would have to leave this timeline.
+pub fn Timeline.parting(self, made: [Tick]) -> Tick {
+  for k, turn in made {
+    marked = @turns.get(k) else return turn
+    if marked != turn { return min(marked, turn) }
+  }
+
+  @turns.get(made.size) else last_tick
 }

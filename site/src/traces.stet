@@ -12,6 +12,14 @@ pub type Traces { pub readonly trails: Film, pub readonly bounces: Film }
 
 pub fn Traces.new() -> Traces { Traces { trails: Film(1, 1), bounces: Film(1, 1) } }
 
+pub fn Traces.duplicate(self) -> Traces {
+  Traces { trails: @trails.duplicate(), bounces: @bounces.duplicate() }
+}
+
+pub fn Traces.blank_like(self) -> Traces {
+  Traces { trails: @trails.blank_like(), bounces: @bounces.blank_like() }
+}
+
 pub fn Traces.fit(edit self, table: HTMLCanvasElement, map: HTMLCanvasElement) {
   @trails.fit(g.Extent(table.width), g.Extent(table.height))
   @bounces.fit(g.Extent(map.width), g.Extent(map.height))

@@ -15,10 +15,21 @@ import ./setup { Setup }
 import ./shot { Shot }
 import ./swarm
 import ./timeline { Timeline }
+import ./timetable { ticks_per_meter }
 import ./traces { Traces }
+import ./trip { Trip }
 import ./white_ball { Track }
 
 const with_mipmaps = g.Sampler { repeats: false, srgb: false }
+
+// A jump takes this many steps in a frame, so that the page keeps answering.
+const steps_per_frame = 8
+
+// A moment that's no further on than this, such as the next step, is just played to.
+const short_hop = ticks_per_meter / 20
+
+// A jump that's under way. Nothing of it is shown until it arrives.
+data Jump { trip: Trip, traces: Traces }
 
 // While there's a preview, it's drawn in place of the shot.
 pub type World {
@@ -29,6 +40,7 @@ pub type World {
   patch: Patch,
   palette: Palette = palette.plain,
   preview: Preview? = none,
+  jump: Jump? = none,
 }
 
 pub fn World.new(setup: Setup) -> World {
@@ -47,6 +59,7 @@ pub fn World.fit(edit self, table: HTMLCanvasElement, map: HTMLCanvasElement) {
   g.resize_to_display(table, most_pixels: 2_500_000)
   g.resize_to_display(map)
   @traces.fit(table, map)
+  if edit @jump is some(jump) { jump.traces.fit(table, map) }
 }
 
 // Plays on to the timeline's moment. That's one step, and another for each mark on the way.
@@ -57,6 +70,39 @@ pub fn World.advance(edit self, timeline: Timeline, trail_length: F32) {
     @traces.add_bounces(@shot)
     if @shot.is_at(timeline) { return }
   }
+}
+
+// Does a frame's share of getting to the timeline's moment, and returns whether it can now be
+// played to.
+pub fn World.catch_up(edit self, timeline: Timeline, trail_length: F32) -> Bool {
+  under_way = @jump.take()
+  if @shot.leads_to(timeline) and timeline.now - @shot.now <= short_hop { return true }
+
+  var jump = match take under_way {
+    some(earlier) if earlier.trip.will_do_for(timeline, trail_length) => earlier
+    else => Jump {
+      trip: Trip(@shot, timeline),
+      traces: if @shot.leads_to(timeline) { @traces.duplicate() } else { @traces.blank_like() },
+    }
+  }
+
+  for _ in 0..steps_per_frame {
+    if jump.trip.step(timeline, @patch, trail_length) {
+      jump.traces.add_trails(jump.trip.shot, @palette, trail_length)
+    } else {
+      jump.traces.wipe_trails()
+    }
+
+    jump.traces.add_bounces(jump.trip.shot)
+    if jump.trip.shot.is_at(timeline) {
+      Jump { trip, traces } = take jump
+      (@shot, @traces) = (trip.arrive(@patch), traces)
+      return true
+    }
+  }
+
+  @jump = jump
+  false
 }
 
 pub fn World.show_preview(edit self, setup: Setup) {
@@ -75,7 +121,8 @@ pub fn World.brush(edit self, stroke: [Vec2], lit_count: Int) {
     @palette = palette.plain
   }
 
-  if stroke != @patch.stroke { @patch = Patch(stroke) }
+  // A stroke is made at the moment on show, so a jump has to set out again from there.
+  if stroke != @patch.stroke { (@patch, @jump) = (Patch(stroke), none) }
   if stroke.is_empty() { return }
 
   @shot.light_up(@patch)
