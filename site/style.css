@@ -44,16 +44,25 @@ canvas { position: absolute; inset: 0; width: 100%; height: 100%; }
 .stage.erasing .handle { pointer-events: none; }
 
 main > footer { grid-area: footer; display: grid; gap: 0.5rem; padding: 0 1.25rem 0.6rem; }
-.timeline { display: grid; grid-template: "track go" auto "notes notes" 1.1rem / minmax(0, 1fr) auto; align-items: center; gap: 0 0.75rem; }
-.timeline form { grid-area: go; display: flex; flex-flow: row; align-items: center; gap: 0.25rem; }
-.timeline form input { width: 5.5rem; }
-.timeline p { grid-area: notes; margin: 0; font-size: 0.8rem; line-height: 1; white-space: nowrap; }
-.progress { color: var(--brass); text-align: center; }
-.refusal { justify-self: end; background: #090a11; color: #ff9d8f; }
 .caption { margin: 0; min-height: 1.4em; text-align: center; font: italic 1.05rem/1.4 Georgia, "Iowan Old Style", serif; color: #c5cadd; }
 .advice { margin: 0; text-align: center; color: var(--faint); font-size: 0.85rem; }
 .toolbar { display: flex; flex-wrap: wrap; justify-content: center; gap: 0.5rem 1.5rem; }
 .toolbar .row { --gap: 0.25rem; }
+
+/* The timeline. Its row of notes keeps one height, since the trails are lost if the table is resized. */
+.timeline { display: grid; grid-template: auto 1rem / auto minmax(0, 1fr) auto auto; align-items: center; gap: 0 0.25rem; padding-top: 3px; }
+.track { position: relative; display: grid; }
+.track input { width: 100%; margin: 0; }
+.turns { position: absolute; inset: 50% 8px auto; }
+.turns button { position: absolute; bottom: 6px; translate: -50%; width: 14px; height: 14px; min-height: 0; padding: 0; cursor: pointer; }
+.turns button::before { content: ""; position: absolute; inset: 4px 2px 0; background: var(--ink); clip-path: polygon(0 0, 100% 0, 50% 100%); }
+.timeline form { display: flex; flex-flow: row; align-items: center; gap: 0.25rem; }
+.timeline form input { width: 5rem; }
+.timeline p { grid-area: 2 / 1 / 3 / 4; margin: 0; font-size: 0.8rem; line-height: 1.1; font-variant-numeric: tabular-nums; }
+.progress { color: var(--faint); text-align: center; }
+.progress span { color: var(--brass); }
+.timeline .refusal { grid-column-end: 5; align-self: end; color: #ff9d8f; text-align: right; }
+.timeline:has(.refusal) .progress { visibility: hidden; }
 
 /* The panel */
 aside { grid-area: aside; overflow-y: auto; background: #0d0f1a; border-left: 1px solid var(--rule); }
@@ -88,10 +97,15 @@ meter { width: 100%; height: 4px; }
 .reading { color: var(--faint); text-align: right; font-variant-numeric: tabular-nums; }
 
 dialog { width: min(36rem, 92vw); background: #121524; }
-dialog h2 { margin-bottom: 1.2rem; }
+dialog h2 { margin-bottom: 1.2rem; outline: none; }
 
 @media (max-width: 820px) {
   main { grid-template: "header" auto "stage" min(76vw, 80dvh) "footer" auto "aside" auto / minmax(0, 1fr); height: auto; }
   aside { border-left: 0; border-top: 1px solid var(--rule); }
+  .timeline { grid-template: auto auto / auto minmax(0, 1fr) 6rem auto; }
+  .track { grid-column: 2 / 4; }
+  .timeline form { grid-area: 2 / 3 / 3 / 5; justify-content: end; }
+  .timeline form input { flex: 1; min-width: 0; }
+  .timeline .progress, .timeline .refusal { grid-column-end: 3; align-self: center; text-align: left; }
   .caption { min-height: 2.8em; font-size: 0.95rem; }
 }

@@ -91,7 +91,7 @@ view IconButton(command: Command, icon: icons.Drawing, label: Str? = none, ...bu
 
 view Help() {
   <dialog.Dialog aria-label="Help" on.close={commands.run(:help)}>
-    <h2>"A hundred thousand balls, struck from one point"</h2>
+    <h2 tabindex="-1" autofocus>"A hundred thousand balls, struck from one point"</h2>
     <p>
       "They pass through one another and never slow down. A ball's color says which way it was struck. "
       "A few are drawn larger, so that you can follow them."
@@ -104,6 +104,10 @@ view Help() {
     <p>
       "Try turning the balls back. In the circle or the triangle they all come home, from up to a hundred meters. "
       "On a chaotic table, errors of a thousandth of a millimeter grow at every bounce, and soon they can't."
+    </p>
+    <p>
+      "The timeline goes to any moment of the shot, up to 1,000 m. Drag along it, type a distance, or step. "
+      "Each turning back leaves a mark there, and turning back on a mark removes it."
     </p>
     <p>
       "The arrow keys move a handle or the brush. With Shift, a handle takes smaller steps and the brush draws a stroke. "

@@ -8,6 +8,10 @@ pub table Command | label: Str        | keys: Str {
   strike          | "Strike"          | "s"
   pause           | "Pause or play"   | "p"
   turn_back       | "Turn back"       | "t"
+  step_back       | "Step back 1 cm"  | "b"
+  step_on         | "Step on 1 cm"    | "n"
+  nudge_back      | "Step back 1 mm"  | "shift+b"
+  nudge_on        | "Step on 1 mm"    | "shift+n"
   find_repeat     | "Find a repeat"   | "r"
   add_post        | "Add a post"      | "o"
   cut_pocket      | "Cut a pocket"    | "k"
@@ -31,6 +35,10 @@ pub fn run(command: Command) {
     :strike => session.strike()
     :pause => session.toggle_pause()
     :turn_back => session.turn_back()
+    :step_back => session.step(-10)
+    :step_on => session.step(10)
+    :nudge_back => session.step(-1)
+    :nudge_on => session.step(1)
     :find_repeat => session.find_repeat()
     :add_post => stage.add(:post)
     :cut_pocket => stage.add(:pocket)

@@ -7,7 +7,7 @@ pub const frame = 250ms
 pub fn open_page() -> BrowserTab {
   tab = open_blank_tab()
   tab.add_gpu()
-  tab.resize(960, 640)
+  tab.resize(960, 699)
   tab.set_frame_rate(4)
   tab.set_gpu_drawing(false)
   tab.visit("/")

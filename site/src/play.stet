@@ -8,6 +8,7 @@ import ./session
 import ./setup { Setup }
 import ./shot { Member }
 import ./tally { Tally }
+import ./timeline { Timeline }
 import ./timetable { Tick, to_ticks }
 import ./world { World }
 
@@ -20,7 +21,13 @@ var table_canvas: HTMLCanvasElement? = none
 var map_canvas: HTMLCanvasElement? = none
 
 // The latest count of the balls. It's replaced whole, so its figures all belong to the moment `at`.
-pub data Figures { at: Tick = 0, tally: Tally = Tally(), lit: Int = 0, gathered_within: F64? = 0.0 }
+pub data Figures {
+  at: Tick = 0,
+  tally: Tally = Tally(),
+  lit: Int = 0,
+  gathered_within: F64? = 0.0,
+  timeline_length: Tick = Timeline().length(),
+}
 
 pub var figures = Figures {}
 
@@ -68,6 +75,7 @@ task play {
     } else if not @is_on_the_way {
       if not session.is_paused { session.play_on(to_ticks(seconds * session.pace)) }
       world.advance(session.timeline, session.trail_length)
+      session.note_arrival()
     }
 
     world.draw_table(canvas)
@@ -94,12 +102,14 @@ fn new_world() -> World {
 action count(take whereabouts: gpu.Buffer<Whereabouts>, take lit: gpu.Value<u32>, now: Tick) {
   skip if running
 
+  timeline_length = session.timeline.length()
   balls = await whereabouts.read()
   @figures = Figures {
     at: now,
     tally: Tally.of(balls.map(ball => ball.place)),
     lit: await lit.read(),
     gathered_within: gathering.radius(balls),
+    timeline_length,
   }
 }
 

@@ -87,10 +87,16 @@ pub fn start_over() { @timeline = Timeline() }
 
 pub fn play_on(ticks: u32) { @timeline.play(ticks) }
 
+pub fn note_arrival() { @timeline.note_arrival() }
+
 pub fn go_to(stop: Stop) {
   stop_tour()
   @is_paused = true
   @timeline.go_to(stop)
+}
+
+pub fn step(millimeters: i8) {
+  if @timeline.stepped(millimeters) is some(stop) { go_to(stop) }
 }
 
 pub fn turn_back() {

@@ -7,6 +7,8 @@ pub const millimeter = ticks_per_meter / 1000
 // No moment past this can be asked for, though the shot plays on.
 pub const longest = 1000 * ticks_per_meter
 
+const shortest = 10 * ticks_per_meter
+
 pub type Stop = Int where 0 <= it <= longest and it % millimeter == 0
 
 pub table Misread | reason: Str {
@@ -30,7 +32,12 @@ pub fn read_stop(typed: Str) -> Stop {
   Stop(millimeters * millimeter)
 }
 
-pub type Timeline { pub readonly now: Tick = 0, pub readonly turns: List<Tick> = [] }
+// `now` may be a moment that the shot has yet to get to, but it has really been to `farthest`.
+pub type Timeline {
+  pub readonly now: Tick = 0,
+  pub readonly turns: List<Tick> = [],
+  farthest: Tick = 0,
+}
   claim every later in 0..@turns.size {
     every earlier in 0..later { @turns[earlier] < @turns[later] }
   }
@@ -40,6 +47,10 @@ pub fn Timeline.new() -> Timeline {
 
   Timeline {}
 }
+
+pub fn Timeline.length(self) -> Tick { @farthest.clamp(shortest, longest) }
+
+pub fn Timeline.note_arrival(edit self) { @farthest = max(@farthest, @now) }
 
 pub fn Timeline.play(edit self, ticks: u32) {
   claim @now == min(old @now + ticks, last_tick) and @turns == old @turns
@@ -51,6 +62,14 @@ pub fn Timeline.go_to(edit self, stop: Stop) {
   claim @now == stop and @turns == old @turns
 
   @now = stop
+}
+
+pub fn Timeline.can_step(self) -> Bool { @now <= longest }
+
+// The moment that's this many millimeters on, or back if it's negative.
+pub fn Timeline.stepped(self, millimeters: i8) -> Stop? {
+  if not @can_step() { return none }
+  Stop(((@now.ceil_div(millimeter) + millimeters) * millimeter).clamp(0, longest))
 }
 
 // Rolls on to a whole millimeter, which is a moment that a person can ask for again.

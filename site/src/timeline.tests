@@ -36,3 +36,11 @@ test "every millimeter can be typed" (meters: u16, millimeters: u16) {
   (whole, part) = (Int(meters) % 1000, Int(millimeters) % 1000)
   expect read_stop("{whole}.{part.zero_pad(3)}") == whole * 1_000_000 + part * 1000
 }
+
+test "steps stop at 0 and 1,000 m, and there are none past that" {
+  expect Timeline { now: 4000 }.stepped(-10) == 0 and Timeline { now: 4000 }.stepped(-1) == 3000
+  expect Timeline { now: 4001 }.stepped(10) == 15_000
+  expect Timeline { now: 999_995_000 }.stepped(10) == longest
+  expect Timeline { now: longest }.stepped(-10) == 999_990_000
+  expect Timeline { now: longest + 1 }.stepped(-10) is none
+}

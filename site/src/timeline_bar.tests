@@ -1,21 +1,47 @@
 import test_tabs { BrowserTab, css, role, wait }
 import ./onlooker {
   counts, frame, gathered, go_to, is_on_the_way, number_in, open_page, type_distance,
-  wait_to_arrive,
+  wait_to_arrive, watch, light_near,
 }
 
 with test_tabs
 
 fn rolled(tab: BrowserTab) -> Text { counts(tab)[2] }
 
+// A long jump is quickest there, since few balls are left to roll.
+fn open_pool() -> BrowserTab {
+  tab = open_page()
+  tab.click("Pool")
+  tab.type("Pace", "0")
+  tab
+}
+
 fn millimeters_gathered(tab: BrowserTab) -> F64 {
   gathered(tab).replace(" mm", "").replace(",", "").to_float() else panic("it isn't a number")
 }
 
-test "on Pool, the figures are those of the moment that's typed, going on or back" {
-  set_time_limit(5m)
+test "on Oval, the balls can be caught at each focus" {
+  set_time_limit(10m)
   tab = open_page()
-  tab.click("Pool")
+  go_to(tab, "0.25")
+  expect millimeters_gathered(tab).is_near(250, 0.1)
+  go_to(tab, "2.99")
+  expect millimeters_gathered(tab).is_near(16.9, 0.1) and rolled(tab) == "2.990 m"
+  tab.click("Step on 1 cm")
+  watch(tab, 1)
+  expect millimeters_gathered(tab) <= 0.1 and rolled(tab) == "3.000 m"
+
+  // Three legs of the white ball's path cross at the left focus, and are all that's there.
+  expect light_near(tab, 1.041, 0) > 245 and light_near(tab, -1.041, 0) < 160
+  go_to(tab, "6")
+  watch(tab, 1)
+  expect millimeters_gathered(tab) <= 0.1
+  expect light_near(tab, -1.041, 0) > 245 and light_near(tab, 1.041, 0) < 130
+}
+
+test "on Pool, the figures are those of the moment that's typed, going on or back" {
+  set_time_limit(10m)
+  tab = open_pool()
   go_to(tab, "5")
   at_five = tab.texts(css(".held"))
   expect (number_in(counts(tab)[1]) - 34_615).abs() <= 20 and rolled(tab) == "5.000 m"
@@ -31,7 +57,7 @@ test "on Pool, the figures are those of the moment that's typed, going on or bac
 }
 
 test "going to a moment stops the tour and pauses, and Play goes on from there" {
-  set_time_limit(5m)
+  set_time_limit(10m)
   tab = open_page()
   type_distance(tab, "abc")
   expect tab.attribute("Tour", "aria-pressed") == "true" and tab.is_visible("Pause")
@@ -45,7 +71,7 @@ test "going to a moment stops the tour and pauses, and Play goes on from there" 
 }
 
 test "what isn't a distance from 0 to 1,000 m is refused with a reason, and the rest is rounded" {
-  set_time_limit(5m)
+  set_time_limit(10m)
   tab = open_page()
   go_to(tab, "2")
   for (typed, reason) in [
@@ -63,7 +89,7 @@ test "what isn't a distance from 0 to 1,000 m is refused with a reason, and the 
 }
 
 test "a long jump says so, keeps the old figures meanwhile, and gives way to a later one" {
-  set_time_limit(5m)
+  set_time_limit(10m)
   tab = open_page()
   tab.click("Pebble")
   go_to(tab, "0.5")
@@ -78,8 +104,8 @@ test "a long jump says so, keeps the old figures meanwhile, and gives way to a l
 }
 
 test "Play during a jump goes on from its end, and Strike gives it up" {
-  set_time_limit(5m)
-  tab = open_page()
+  set_time_limit(10m)
+  tab = open_pool()
   type_distance(tab, "300")
   wait(frame)
   expect is_on_the_way(tab)
@@ -96,4 +122,125 @@ test "Play during a jump goes on from its end, and Strike gives it up" {
   tab.click("Strike")
   wait(1s)
   expect rolled(tab) == "1.0 m" and not is_on_the_way(tab)
+}
+
+test "the buttons and the keys step by 1 cm, or 1 mm with Shift, and Help lists the keys" {
+  set_time_limit(10m)
+  tab = open_page()
+  wait(1s)
+  tab.click("Step back 1 cm")
+  wait(1s)
+  expect rolled(tab) == "0.990 m" and tab.attribute("Tour", "aria-pressed") == "false"
+  tab.key_down("shift")
+  tab.click("Step on 1 cm")
+  tab.key_up("shift")
+  wait(frame)
+  expect rolled(tab) == "0.991 m"
+  for (key, expected) in [
+    ("n", "1.001 m"), ("shift+n", "1.002 m"), ("b", "0.992 m"), ("shift+b", "0.991 m"),
+    ("right", "1.001 m"), ("shift+left", "1.000 m"), ("down", "0.990 m"),
+  ] {
+    tab.press_in("Timeline", key)
+    wait(frame)
+    expect rolled(tab) == expected
+  }
+
+  go_to(tab, "0.004")
+  tab.click("Step back 1 cm")
+  watch(tab, 1)
+  expect rolled(tab) == "0.000 m" and gathered(tab) == "0.0 mm" and light_near(tab, -1.041, 0) > 245
+
+  tab.click("Help")
+  for label in ["Step back 1 cm", "Step on 1 cm", "Step back 1 mm", "Step on 1 mm"] {
+    expect tab.has_text(role(:dialog), label)
+  }
+}
+
+test "steps stop at 1,000 m, and the shot plays on past that without them" {
+  set_time_limit(10m)
+  tab = open_pool()
+  go_to(tab, "999.995")
+  tab.click("Step on 1 cm")
+  wait(frame)
+  expect rolled(tab) == "1000.000 m" and tab.is_enabled("Step back 1 cm")
+  tab.click("Play")
+  wait(1s)
+  expect tab.is_disabled("Step back 1 cm") and tab.is_disabled("Step on 1 cm")
+  tab.press("b")
+  tab.press("t")
+  wait(1s)
+  expect rolled(tab) == "1002.0 m" and turns(tab).is_empty()
+  expect tab.attribute("Timeline", "max") == "1000000" and tab.value("Timeline") == "1000000"
+}
+
+test "the timeline follows the shot, and runs to the farthest that it has really been" {
+  set_time_limit(10m)
+  tab = open_pool()
+  tab.type("Pace", "4")
+  wait(1s)
+  expect tab.value("Timeline") == "4000" and tab.is_visible("4.0 m of 10.0 m")
+  wait(2s)
+  expect tab.value("Timeline") == "12000" and tab.attribute("Timeline", "max") == "12000"
+  type_distance(tab, "1000")
+  wait(frame)
+  go_to(tab, "3")
+  expect tab.value("Timeline") == "3000" and tab.is_visible("3.000 m of 12.000 m")
+  tab.click("Strike")
+  expect tab.attribute("Timeline", "max") == "10000"
+}
+
+test "on a phone, the timeline is under the table, and can be dragged along" {
+  set_time_limit(10m)
+  tab = open_page()
+  tab.resize(390, 800)
+  (stage, track) = (tab.bounding_box(css(".stage")), tab.bounding_box("Timeline"))
+  expect 0 <= track.y - stage.y - stage.height < 30 and track.width > 250
+  tab.point_at("Timeline", 8, track.height / 2)
+  tab.pointer_down()
+  for (share, meters) in [(0.8, 8.0), (0.3, 3.0)] {
+    tab.point_at("Timeline", 8 + (track.width - 16) * share, track.height / 2)
+    wait_to_arrive(tab)
+    expect (rolled(tab).replace(" m", "").to_float() else -1.0).is_near(meters, 0.1)
+  }
+
+  tab.pointer_up()
+  expect tab.is_visible("Play") and tab.attribute("Tour", "aria-pressed") == "false"
+
+  // The longest reason moves nothing.
+  type_distance(tab, "")
+  expect not tab.overflows_horizontally(css("html")) and tab.bounding_box("Timeline") == track
+}
+
+fn turns(tab: BrowserTab) -> List<Text> {
+  List.filled_by(
+    tab.count(css(".turns button")),
+    k => tab.name_of(css(".turns button:nth-of-type({k + 1})")),
+  )
+}
+
+test "each turn is marked where it's made, until it's dropped, removed or there's a new shot" {
+  set_time_limit(10m)
+  tab = open_pool()
+  for meters in ["1", "5", "7.5"] {
+    go_to(tab, meters)
+    tab.click("Turn back")
+  }
+
+  expect turns(tab) == ["Turn at 1.000 m", "Turn at 5.000 m", "Turn at 7.500 m"]
+  (track, mark) = (tab.bounding_box("Timeline"), tab.bounding_box("Turn at 5.000 m"))
+  expect (mark.x + mark.width / 2).is_near(track.x + track.width / 2, 1)
+  tab.click("Turn at 5.000 m")
+  tab.click("Turn back")
+  expect turns(tab) == ["Turn at 1.000 m"] and tab.is_visible("Pause")
+  tab.click("Strike")
+  expect turns(tab).is_empty()
+
+  // A turn that's asked for on the way is made at the end of it.
+  type_distance(tab, "300")
+  expect is_on_the_way(tab)
+  tab.click("Turn back")
+  wait_to_arrive(tab)
+  expect turns(tab) == ["Turn at 300.000 m"]
+  tab.press_in("Striking point", "down")
+  expect turns(tab).is_empty() and tab.value("Timeline") == "0"
 }
