@@ -22,8 +22,14 @@ pub fn sight(ball: Ball) -> Sighting {
   }
 }
 
-// Some of the balls in one frame, and where each of them is drawn.
-pub data Snapshot { setup: Setup, now: Tick, balls: List<Sighting>, drawn_at: List<Vec2> }
+// Some of the balls in one frame, where each of them is drawn, and whether it's lit.
+pub data Snapshot {
+  setup: Setup,
+  now: Tick,
+  balls: List<Sighting>,
+  drawn_at: List<Vec2>,
+  lit: List<Bool>,
+}
 
 pub fn Snapshot.new(take setup: Setup, members: [Member], now: Tick) -> Snapshot {
   Snapshot {
@@ -31,6 +37,7 @@ pub fn Snapshot.new(take setup: Setup, members: [Member], now: Tick) -> Snapshot
     now,
     balls: members.map(member => sight(member.ball)),
     drawn_at: members.map(member => member.rebound.end),
+    lit: members.map(member => member.is_lit),
   }
 }
 

@@ -3,7 +3,10 @@ import json
 import shading { vec2 }
 import test_tabs { BrowserTab, css, wait }
 import ./disc { Disc }
-import ./onlooker { frame, open_page, point_at, press_at }
+import ./onlooker {
+  frame, go_to, is_on_the_way, map_light, number_in, open_page, point_at, point_at_map, press_at,
+  type_distance, watch,
+}
 import ./path { Path }
 import ./referee { Motion, Referee, is_on_time }
 import ./scenes { Scene }
@@ -165,4 +168,131 @@ test "on the GPU, the white ball comes back whenever its path is labeled repeati
     first = white_ball_on(tab, path.legs[1].journey.leg, edit now)
     expect white_ball_on(tab, path.legs[period + 1].journey.leg, edit now).is_back_at(first)
   }
+}
+
+// The balls at a moment that the shot is paused at.
+fn seen_at(tab: BrowserTab, meters: Str) -> Snapshot {
+  go_to(tab, meters)
+  film(1)[0]
+}
+
+test "on the GPU, the balls gather on one focus of the oval and then on the other" {
+  set_time_limit(10m)
+  tab = open_page()
+  for (meters, x) in [("3", F32(1.04096)), ("6", F32(-1.04096))] {
+    expect seen_at(tab, meters).drawn_at.all(point => (point - vec2(x, 0)).length() < 0.0001)
+  }
+
+  start = seen_at(tab, "0")
+  expect start.drawn_at.all(point => point == start.setup.striker)
+}
+
+test "on the GPU, 60 m on the stadium is exactly the same however it's reached" {
+  set_time_limit(10m)
+  tab = open_page()
+  tab.click("Stadium")
+  typed = seen_at(tab, "60")
+  referee = Referee(typed.setup.course())
+  expect typed.now == 60_000_000
+  expect typed.balls.all(seen => is_on_time(seen, typed.now) and referee.allows(seen))
+
+  tab.click("Strike")
+  tab.type("Pace", "8")
+  expect film(16)[14] == typed
+  expect seen_at(tab, "60") == typed
+
+  tab.click("Strike")
+  for meters in ["80", "7", "59.99"] { go_to(tab, meters) }
+  tab.click("Step on 1 cm")
+  expect film(1)[0] == typed
+}
+
+fn are_home(snapshot: Snapshot) -> Bool {
+  snapshot.drawn_at.all(point => (point - snapshot.setup.striker).length() < 0.001)
+}
+
+test "on the GPU, the balls turn at each mark, by playing or by a jump, until it's taken away" {
+  set_time_limit(10m)
+  tab = open_page()
+  tab.click("Circle")
+  fresh = seen_at(tab, "4")
+  unturned = seen_at(tab, "5")
+  tab.click("Turn back")
+  expect tab.is_visible("Turn at 5.000 m") and are_home(seen_at(tab, "10"))
+
+  // At the mark, they've already turned.
+  for k, seen in seen_at(tab, "5").balls { expect seen.heading == -unturned.balls[k].heading }
+
+  // The mark comes in the middle of a frame.
+  jumped = seen_at(tab, "5.4")
+  go_to(tab, "4.15")
+  tab.click("Play")
+  expect film(5)[4] == jumped
+
+  go_to(tab, "2")
+  tab.click("Turn back")
+  expect tab.count(css(".turns button")) == 1 and tab.is_visible("Turn at 2.000 m")
+  expect are_home(seen_at(tab, "4"))
+
+  go_to(tab, "2")
+  tab.click("Turn back")
+  expect tab.count(css(".turns button")) == 0 and seen_at(tab, "4") == fresh
+}
+
+fn lit_count(tab: BrowserTab) -> Int {
+  number_in(tab.texts(css("#lit"))[0].replace(" lit on the table", ""))
+}
+
+test "on the GPU, lit balls can be followed back to the start" {
+  set_time_limit(10m)
+  tab = open_page()
+  watch(tab, 1)
+  ruling = map_light(tab, 0.8, -44)
+  go_to(tab, "2")
+  point_at_map(tab, 0.3, 30)
+  tab.pointer_down()
+  point_at_map(tab, 0.3, 60)
+  tab.pointer_up()
+  (lit, count) = (film(1)[0].lit, lit_count(tab))
+  expect 2000 < count < 10_000
+
+  // They're one arc of the ring, and none has bounced yet.
+  tab.set_gpu_drawing(true)
+  expect seen_at(tab, "0.25").lit == lit and lit_count(tab) == count
+  expect List.filled_by(lit.size - 1, k => lit[k] != lit[k + 1]).count(is_edge => is_edge) == 2
+  expect map_light(tab, 0.8, -44) == ruling
+  expect seen_at(tab, "2.5").lit == lit and lit_count(tab) == count
+  expect map_light(tab, 0.8, -44) > ruling + 30
+}
+
+fn dab(tab: BrowserTab) {
+  point_at_map(tab, 0.3, 20)
+  tab.pointer_down()
+  tab.pointer_up()
+}
+
+test "on the GPU, a jump lights the balls that playing would, and one that's overtaken lights none" {
+  set_time_limit(10m)
+  tab = open_page()
+  tab.click("Triangle")
+  go_to(tab, "0")
+  dab(tab)
+  tab.click("Play")
+  wait(5s)
+  tab.click("Pause")
+  (played, count) = (seen_at(tab, "20"), lit_count(tab))
+
+  tab.click("Strike")
+  go_to(tab, "0")
+  dab(tab)
+  type_distance(tab, "1000")
+  expect is_on_the_way(tab)
+  expect seen_at(tab, "20") == played and lit_count(tab) == count
+
+  // A new stroke lights only those whose latest bounce is under it.
+  tab.click("Clear the brush")
+  wait(frame)
+  dab(tab)
+  wait(frame)
+  expect 0 < lit_count(tab) < count / 4
 }

@@ -7,7 +7,7 @@ import shading { Rgb, Vec2, gray, smoothstep, vec2 }
 
 pub data Dot { at: Vec2, color: Rgb }
 
-// A stroke is this much as bright at its start as at its end.
+// A line or a stroke is this much as bright at its start as at its end.
 pub data Line { start: Vec2, end: Vec2, color: Rgb, start_strength: F32 = 1 }
 
 // What a corner hands on to its pixels. `offset` runs from -1 to 1 across the shape.
@@ -47,12 +47,13 @@ pub fn draw_lines(edit pass: g.RenderPass, count: u32, line: pure fn(Size) -> Li
     1,
     :add,
     (k, _) => {
-      Line { start, end, color, .. } = line(k / 2)
+      Line { start, end, color, start_strength } = line(k / 2)
       if start == end { return none }
 
       // A slanting line has fewer pixels for its length, so each of them gets more light.
       slant = (end - start).length() / (end - start).max_abs_component()
-      (camera.project(if k % 2 == 0 { start } else { end }), color * slant)
+      (at, strength) = if k % 2 == 0 { (start, start_strength) } else { (end, F32(1)) }
+      (camera.project(at), color * (slant * strength))
     },
     (_, color, _) => color.opaque(),
   )

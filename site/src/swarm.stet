@@ -1,7 +1,7 @@
 // The picture of the balls and their trails, as amounts of light.
 import graphics as g
 import math { tau }
-import shading { Vec2, direction, exp, random }
+import shading { Rgb, Vec2, direction, exp, random }
 import ./disc { Disc }
 import ./framing { Framing }
 import ./palette { Palette }
@@ -13,30 +13,41 @@ import ./timetable { Tick, ticks_per_meter }
 const bead_radius: F32 = 0.0065
 const tail_length: F32 = 0.24
 
-// Adds the stretches that the balls rolled in the last step.
+// Adds the stretches that the balls rolled in the last step. `fading` is how fast they dim toward
+// the step's start, for each meter.
 pub fn draw_trails(
   edit pass: g.RenderPass,
   shot: Shot,
   palette: Palette,
   view: Framing,
   exposure: F32,
+  fading: F32,
 ) {
-  members = shot.members
+  (members, step) = (shot.members, F32(shot.now - shot.before) / ticks_per_meter)
   shapes.draw_lines(edit pass, 2 * shot_size, k => {
     member = members.items()[k / 2]
-    Stretch { start, end } = if k % 2 == 0 { member.approach } else { member.rebound }
-    shapes.Line { start, end, color: palette.color_of(member) * (0.000007 * exposure / view.pixel) }
+    color = palette.color_of(member) * (0.000007 * exposure / view.pixel)
+    trail(member, k % 2 == 0, color, step, fading)
   })
 
   shapes.draw_strokes(edit pass, 2 * bead_count, view.pixel, k => {
     bead = members.items()[k / 2 * bead_spacing]
-    Stretch { start, end } = if k % 2 == 0 { bead.approach } else { bead.rebound }
-    shapes.Line {
-      start,
-      end,
-      color: palette.for_beads().color_of(bead) * (0.0009 * exposure / view.pixel),
-    }
+    color = palette.for_beads().color_of(bead) * (0.0009 * exposure / view.pixel)
+    trail(bead, k % 2 == 0, color, step, fading)
   })
+}
+
+// The approach begins with the step, and the rebound ends with it.
+fn trail(member: Member, is_approach: Bool, color: Rgb, step: F32, fading: F32) -> shapes.Line {
+  Stretch { start, end } = if is_approach { member.approach } else { member.rebound }
+  length = (end - start).length()
+  rolled_since = if is_approach { step - length } else { 0 }
+  shapes.Line {
+    start,
+    end,
+    color: color * exp(-rolled_since * fading),
+    start_strength: exp(-length * fading),
+  }
 }
 
 pub fn draw_balls(edit pass: g.RenderPass, shot: Shot, palette: Palette, view: Framing) {

@@ -27,12 +27,20 @@ pub fn Traces.fit(edit self, table: HTMLCanvasElement, map: HTMLCanvasElement) {
 
 pub fn Traces.wipe_trails(edit self) { @trails.wipe() }
 
-// Adds the shot's last step. A trail fades to about a third over `trail_length` meters.
-pub fn Traces.add_trails(edit self, shot: Shot, palette: Palette, trail_length: F32) {
+// Adds the shot's last step. A trail fades to about a third over `trail_length` meters. A jump's
+// steps are long enough to show as bands, unless it fades along each of them too.
+pub fn Traces.add_trails(
+  edit self,
+  shot: Shot,
+  palette: Palette,
+  trail_length: F32,
+  in_jump: Bool = false,
+) {
+  fading = if in_jump { 1 / trail_length } else { 0 }
   view = Framing(F64(@trails.picture.width), F64(@trails.picture.height))
   @trails.expose(shot.fade_over(trail_length), (edit pass) => {
     pass.camera = view.camera
-    swarm.draw_trails(edit pass, shot, palette, view, trail_length.pow(-0.8))
+    swarm.draw_trails(edit pass, shot, palette, view, trail_length.pow(-0.8), fading)
   })
 }
 

@@ -88,7 +88,7 @@ pub fn World.catch_up(edit self, timeline: Timeline, trail_length: F32) -> Bool 
 
   for _ in 0..steps_per_frame {
     if jump.trip.step(timeline, @patch, trail_length) {
-      jump.traces.add_trails(jump.trip.shot, @palette, trail_length)
+      jump.traces.add_trails(jump.trip.shot, @palette, trail_length, in_jump: true)
     } else {
       jump.traces.wipe_trails()
     }

@@ -1,0 +1,69 @@
+import test_tabs { BrowserTab, wait }
+import ./onlooker {
+  brightness, frame, go_to, is_bare_cloth, map_light, open_page, press_at, table_color, watch,
+}
+
+with test_tabs
+
+// From the middle of the circle, the balls go straight out for 1.12 m, and all bounce at 0°.
+fn open_circle() -> BrowserTab {
+  tab = open_page()
+  tab.click("Circle")
+  press_at(tab, 0, 0)
+  tab.type("Trails", "0")
+  tab
+}
+
+fn watch_jump(tab: BrowserTab, meters: Str) {
+  tab.set_gpu_drawing(true)
+  go_to(tab, meters)
+  tab.set_gpu_drawing(false)
+}
+
+fn light_at_radius(tab: BrowserTab, radius: F64) -> Int {
+  List
+      .filled_by(8, k => F64(k) * 0.05 + 0.3)
+      .sum(angle => brightness(table_color(tab, radius * angle.cos(), radius * angle.sin())))
+    / 8
+}
+
+test "after a jump, the trails and the map show what led up to it, and nothing from later" {
+  set_time_limit(10m)
+  tab = open_circle()
+  watch(tab, 1)
+  ruling = map_light(tab, 0.56, 0)
+  watch_jump(tab, "3.3")
+  expect map_light(tab, 0.56, 0) > 150 and light_at_radius(tab, 0.95) > 45
+  watch_jump(tab, "0.6")
+  expect map_light(tab, 0.56, 0) == ruling and light_at_radius(tab, 0.3) > 60
+  expect is_bare_cloth(table_color(tab, 0.9, 0.3))
+}
+
+test "a jump leaves much the same trails as playing, without bands, and keeps those that it had" {
+  set_time_limit(10m)
+  tab = open_circle()
+  radii = [0.2, 0.35, 0.47, 0.53, 0.7]
+  tab.type("Pace", "-2")
+  watch(tab, 8)
+  played = radii.map(radius => light_at_radius(tab, radius))
+
+  for stops in [["0", "1"], ["0.4", "1"]] {
+    for meters in stops { watch_jump(tab, meters) }
+    for k, radius in radii {
+      expect (light_at_radius(tab, radius) - played[k]).abs() < played[k] / 10
+    }
+  }
+}
+
+test "after a long jump, the map has earlier bounces, and the trails that have faded are gone" {
+  set_time_limit(10m)
+  tab = open_circle()
+  tab.type("Fan", "7")
+  tab.type("Trails", "-6")
+  watch_jump(tab, "0.5")
+  expect not is_bare_cloth(table_color(tab, 0.23, -0.36))
+
+  // The fan has bounced at the top right, and then across from there.
+  watch_jump(tab, "3.5")
+  expect is_bare_cloth(table_color(tab, 0.23, -0.36)) and map_light(tab, 0.83, 0) > 150
+}
