@@ -71,20 +71,37 @@ pub fn Ball.roll_watching(
   var was_seen = false
   for _ in 0..most_bounces {
     if not @journey.is_due(now) { break }
-
-    @journey.fall(now, @hit.place)
-    if not @is_rolling() { break }
-
-    (@from, @heading) = (@target(), reflect(@heading, @hit.normal))
-    lean = @heading.cross(@hit.normal).atan2(@heading.dot(@hit.normal))
-    mark = vec2(@hit.rim, 0.5 - lean / pi)
-    @marks.add(mark)
+    mark = @end_leg(course, now) else break
     if is_watched(mark) { was_seen = true }
-    @hit = out_of_slit(course.first_hit(@from, @heading), @heading, @hit.normal)
-    @journey.turn(now, to_ticks(@hit.distance))
   }
 
   was_seen
+}
+
+// Falls, or else bounces and returns the bounce's mark.
+fn Ball.end_leg(edit self, course: Course, now: Tick) -> Vec2? {
+  @journey.fall(now, @hit.place)
+  if not @is_rolling() { return none }
+
+  (@from, @heading) = (@target(), reflect(@heading, @hit.normal))
+  lean = @heading.cross(@hit.normal).atan2(@heading.dot(@hit.normal))
+  mark = vec2(@hit.rim, 0.5 - lean / pi)
+  @marks.add(mark)
+  @hit = out_of_slit(course.first_hit(@from, @heading), @heading, @hit.normal)
+  @journey.turn(now, to_ticks(@hit.distance))
+  mark
+}
+
+// A bounce is the same however late it's noticed, so it doesn't matter where a shot's steps fall.
+pub proof fn the_clock_changes_no_bounce(course: Course, ball: Ball, soon: Tick, late: Tick) {
+  require ball.journey.is_due(soon) and soon <= late
+  claim identical(after_its_leg(course, ball, soon), after_its_leg(course, ball, late))
+}
+
+spec fn after_its_leg(course: Course, ball: Ball, now: Tick) -> Ball {
+  var rolled = ball
+  _ = rolled.end_leg(course, now)
+  rolled
 }
 
 // Goes on by this many bounces, however long they take.

@@ -43,6 +43,7 @@ pub type Shot {
   pub readonly turns: List<Tick> = [],
 }
   claim @members.size == shot_size
+  claim every turn in @turns { turn <= @now }
 
 pub fn Shot.strike(setup: Setup) -> Shot {
   claim result.now == 0 and result.turns.is_empty()
@@ -96,6 +97,8 @@ fn Member.roll(
   claim if old @ball.journey.leg.start <= now { @ball.journey.leg.start <= now }
   claim if @ball.journey.is_due(now) { Journey.turn.calls.size == most_bounces }
 
+  claim if old @is_lit { @is_lit }
+
   // This is where it's drawn.
   claim identical(@rebound.end, @ball.position(now))
 
@@ -123,6 +126,10 @@ pub fn Shot.leads_to(self, timeline: Timeline) -> Bool {
 }
 
 pub fn Shot.is_at(self, timeline: Timeline) -> Bool {
+  // The balls have turned once at each mark up to this moment, itself included, and nowhere else.
+  claim result
+    == (@now == timeline.now and @turns == timeline.turns.filter(turn => turn <= timeline.now))
+
   @leads_to(timeline) and @now == timeline.now and not @is_due_to_turn(timeline)
 }
 
@@ -136,6 +143,12 @@ fn Shot.next_stop(self, timeline: Timeline) -> Tick {
 // by this, so the same shaders do the same sums for each ball, wherever the steps fall.
 pub fn Shot.step_toward(edit self, timeline: Timeline, most_ticks: u32, patch: Patch) {
   require @leads_to(timeline)
+
+  // It never goes past the moment or misses a mark, and it always gets somewhere.
+  claim @leads_to(timeline) and old @now <= @now <= min(old @now + most_ticks, timeline.now)
+  claim if most_ticks > 0 and not old @is_at(timeline) {
+    @now > old @now or @turns.size > old @turns.size
+  }
 
   if @is_due_to_turn(timeline) { @turn_back() }
   @advance(u32(min(@next_stop(timeline) - @now, most_ticks)), patch)

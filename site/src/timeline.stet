@@ -48,7 +48,11 @@ pub fn Timeline.new() -> Timeline {
   Timeline {}
 }
 
-pub fn Timeline.length(self) -> Tick { @farthest.clamp(shortest, longest) }
+pub fn Timeline.length(self) -> Tick {
+  claim result == max(10_000_000, min(@farthest, 1_000_000_000))
+
+  @farthest.clamp(shortest, longest)
+}
 
 pub fn Timeline.note_arrival(edit self) { @farthest = max(@farthest, @now) }
 
@@ -68,6 +72,11 @@ pub fn Timeline.can_step(self) -> Bool { @now <= longest }
 
 // The moment that's this many millimeters on, or back if it's negative.
 pub fn Timeline.stepped(self, millimeters: i8) -> Stop? {
+  claim (result is none) == (@now > 1_000_000_000)
+  claim if result is some(stop) and @now % 1000 == 0 {
+    stop == max(0, min(@now + millimeters * 1000, 1_000_000_000))
+  }
+
   if not @can_step() { return none }
   Stop(((@now.ceil_div(millimeter) + millimeters) * millimeter).clamp(0, longest))
 }

@@ -64,6 +64,9 @@ pub fn World.fit(edit self, table: HTMLCanvasElement, map: HTMLCanvasElement) {
 
 // Plays on to the timeline's moment. That's one step, and another for each mark on the way.
 pub fn World.advance(edit self, timeline: Timeline, trail_length: F32) {
+  require @shot.leads_to(timeline)
+  claim @shot.is_at(timeline)
+
   loop {
     @shot.step_toward(timeline, u32.max_value(), @patch)
     @traces.add_trails(@shot, @palette, trail_length)
@@ -75,6 +78,9 @@ pub fn World.advance(edit self, timeline: Timeline, trail_length: F32) {
 // Does a frame's share of getting to the timeline's moment, and returns whether it can now be
 // played to.
 pub fn World.catch_up(edit self, timeline: Timeline, trail_length: F32) -> Bool {
+  // The shot on show is never one that's part of the way there.
+  claim if result { @shot.leads_to(timeline) } else { identical(@shot, old @shot) }
+
   under_way = @jump.take()
   if @shot.leads_to(timeline) and timeline.now - @shot.now <= short_hop { return true }
 
