@@ -8,7 +8,13 @@ const most_points = 1000
 // Its points run from (0, 0) to (1, 1) across the map.
 pub var stroke: List<Vec2> = []
 
-pub fn begin(point: Vec2) { @stroke = [on_map(point)] }
+// This tells a new stroke from the last, even if it begins at the same point.
+pub var strokes_begun = 0
+
+pub fn begin(point: Vec2) {
+  @stroke = [on_map(point)]
+  @strokes_begun += 1
+}
 
 pub fn extend(point: Vec2) {
   last = @stroke.last() else return

@@ -289,9 +289,8 @@ test "on the GPU, a jump lights the balls that playing would, and one that's ove
   expect is_on_the_way(tab)
   expect seen_at(tab, "20") == played and lit_count(tab) == count
 
-  // A new stroke lights only those whose latest bounce is under it.
-  tab.click("Clear the brush")
-  wait(frame)
+  // A new stroke lights only those whose latest bounce is under it, even if it's just like the
+  // last.
   dab(tab)
   wait(frame)
   expect 0 < lit_count(tab) < count / 4

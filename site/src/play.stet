@@ -57,7 +57,7 @@ task play {
   run while @has_gpu == true and @table_canvas is some(canvas) and @map_canvas is some(map)
 
   wishes = await Inspector.wishes()
-  var world = new_world(), strikes = session.strikes
+  var world = new_world(), strikes = session.strikes, strokes = brush.strokes_begun
   var last_frame = await Window.next_frame(), last_count = 0.0
   loop {
     now = await Window.next_frame()
@@ -66,7 +66,8 @@ task play {
     if replace(edit strikes, session.strikes) != session.strikes { world = new_world() }
 
     world.fit(canvas, map)
-    world.brush(brush.stroke, @figures.lit)
+    is_new_stroke = replace(edit strokes, brush.strokes_begun) != brush.strokes_begun
+    world.brush(brush.stroke, is_new_stroke, @figures.lit)
     was_on_the_way = @is_on_the_way
     @is_on_the_way =
       not session.is_dragging and not world.catch_up(session.timeline, session.trail_length)

@@ -118,17 +118,16 @@ pub fn World.show_preview(edit self, setup: Setup) {
   (@preview, @furniture, @track) = (Preview(setup), Furniture(setup), Track(Path.of(setup)))
 }
 
-// Lights the balls that have bounced under the stroke. A stroke that doesn't go on from the last
-// one starts afresh.
-pub fn World.brush(edit self, stroke: [Vec2], lit_count: Int) {
-  if stroke.first() != @patch.stroke.first() or stroke.size < @patch.stroke.size {
+// Lights the balls that have bounced under the stroke. A new stroke starts afresh.
+pub fn World.brush(edit self, stroke: [Vec2], is_new: Bool, lit_count: Int) {
+  if is_new or stroke.size < @patch.stroke.size {
     @shot.put_out_lights()
     @traces.wipe_trails()
     @palette = palette.plain
   }
 
   // A stroke is made at the moment on show, so a jump has to set out again from there.
-  if stroke != @patch.stroke { (@patch, @jump) = (Patch(stroke), none) }
+  if is_new or stroke != @patch.stroke { (@patch, @jump) = (Patch(stroke), none) }
   if stroke.is_empty() { return }
 
   @shot.light_up(@patch)
