@@ -5,7 +5,7 @@ import test_tabs { BrowserTab, css, wait }
 import ./disc { Disc }
 import ./onlooker {
   frame, go_to, is_on_the_way, map_light, number_in, open_page, point_at, point_at_map, press_at,
-  type_distance, watch,
+  type_distance, wait_to_arrive, watch,
 }
 import ./path { Path }
 import ./referee { Motion, Referee, is_on_time }
@@ -294,4 +294,22 @@ test "on the GPU, a jump lights the balls that playing would, and one that's ove
   dab(tab)
   wait(frame)
   expect 0 < lit_count(tab) < count / 4
+}
+
+test "on the GPU, a stroke that's made during a jump counts from the moment on show" {
+  set_time_limit(10m)
+  tab = open_page()
+  tab.click("Pool")
+  go_to(tab, "1")
+  dab(tab)
+  brushed_first = seen_at(tab, "600")
+  expect brushed_first.lit.count(is_lit => is_lit) > 5
+
+  tab.click("Clear the brush")
+  go_to(tab, "1")
+  type_distance(tab, "600")
+  dab(tab)
+  expect is_on_the_way(tab)
+  wait_to_arrive(tab)
+  expect film(1)[0] == brushed_first
 }

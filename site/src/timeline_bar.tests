@@ -244,3 +244,27 @@ test "each turn is marked where it's made, until it's dropped, removed or there'
   tab.press_in("Striking point", "down")
   expect turns(tab).is_empty() and tab.value("Timeline") == "0"
 }
+
+test "jumps that arrive or are given up leave nothing behind on the GPU" {
+  set_time_limit(10m)
+  tab = open_pool()
+  for meters in ["2", "1"] { go_to(tab, meters) }
+  before = tab.memory()
+  for meters in ["2", "1", "3", "0.5"] { go_to(tab, meters) }
+  type_distance(tab, "1000")
+  go_to(tab, "1")
+
+  // One jump's balls alone are some 20 MB.
+  expect tab.memory() - before < 200_000
+}
+
+test "when the GPU is lost during a jump, a new shot starts from 0 with no marks" {
+  set_time_limit(10m)
+  tab = open_pool()
+  go_to(tab, "1")
+  tab.click("Turn back")
+  type_distance(tab, "1000")
+  tab.lose_gpu(missing_for: 1s)
+  wait(3s)
+  expect rolled(tab) == "0.000 m" and turns(tab).is_empty() and not is_on_the_way(tab)
+}

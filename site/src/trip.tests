@@ -1,4 +1,5 @@
 import shading { Vec2, vec2 }
+import ./disc { Disc }
 import ./inspection { Sighting, sight }
 import ./referee { Referee, is_on_time }
 import ./reshaping { Stroke, reshaped }
@@ -72,6 +73,25 @@ test "60 m on the stadium is the same for every ball, however it's reached" {
 
   for millimeters in [80_000, 7000, 59_990, 60_000] { wandered.go_to(millimeters) }
   expect differences(wandered.balls(), typed.balls()) == 0
+}
+
+test "a jump's long steps leave no ball late for a turn in a crack" {
+  set_time_limit(10m)
+  setup = Setup {
+    ..Scene.post.setup(),
+    posts: [Disc { center: vec2(0.3, 0.74), radius: 0.36 }],
+    striker: vec2(-0.7, 1.08),
+    aim: 0.02,
+    spread: 0.175,
+  }
+
+  var played = Reel(setup), jumped = Reel(setup)
+  played.play(21, 50_000)
+  played.turn_back()
+  played.play(21, 250_000)
+  jumped.timeline = played.timeline
+  jumped.travel()
+  expect jumped.shot.turns == [1_050_000] and differences(jumped.balls(), played.balls()) == 0
 }
 
 // Few distances are used, so that a jump often lands on a mark.
