@@ -26,7 +26,7 @@ pub fn in_meters(moment: Tick) -> Text {
   "{(F64(moment) / ticks_per_meter).to_fixed(if session.is_paused { 3 } else { 1 })} m"
 }
 
-fn in_millimeters(meters: F64) -> Text {
+fn in_millimeters(meters: F32) -> Text {
   tenths = (meters * 10_000).round().to_int() else panic("a ball has no position")
   "{(tenths / 10).with_commas()}.{tenths % 10} mm"
 }

@@ -2,12 +2,12 @@
 import browser
 import gpu
 import ./brush
-import ./gathering { Whereabouts }
+import ./gathering { Reach }
 import ./inspection { Inspector, Snapshot }
 import ./session
 import ./setup { Setup }
 import ./shot { Member }
-import ./tally { Tally }
+import ./tally { Place, Tally }
 import ./timeline { Timeline }
 import ./timetable { Tick, to_ticks }
 import ./world { World }
@@ -25,7 +25,7 @@ pub data Figures {
   at: Tick = 0,
   tally: Tally = Tally(),
   lit: Int = 0,
-  gathered_within: F64? = 0.0,
+  gathered_within: F32? = F32(0),
   timeline_length: Tick = Timeline().length(),
 }
 
@@ -86,7 +86,7 @@ task play {
     are_figures_due = (session.is_paused or was_on_the_way) and @figures.at != world.shot.now
     if are_figures_due and not count.running or now - last_count >= time_between_counts {
       last_count = now
-      count(world.shot.whereabouts(), world.shot.lit_count(), world.shot.now)
+      count(world.shot.places(), world.shot.reaches(), world.shot.lit_count(), world.shot.now)
       if wishes is :one_ball_in(spacing) {
         inspect(session.setup, world.shot.sample(spacing), world.shot.now)
       }
@@ -100,16 +100,20 @@ fn new_world() -> World {
   World(session.setup)
 }
 
-action count(take whereabouts: gpu.Buffer<Whereabouts>, take lit: gpu.Value<u32>, now: Tick) {
+action count(
+  take places: gpu.Buffer<Place>,
+  take reaches: gpu.Buffer<Reach>,
+  take lit: gpu.Value<u32>,
+  now: Tick,
+) {
   skip if running
 
   timeline_length = session.timeline.length()
-  balls = await whereabouts.read()
   @figures = Figures {
     at: now,
-    tally: Tally.of(balls.map(ball => ball.place)),
+    tally: Tally.of(await places.read()),
     lit: await lit.read(),
-    gathered_within: gathering.radius(balls),
+    gathered_within: gathering.radius(await reaches.read()),
     timeline_length,
   }
 }

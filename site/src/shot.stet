@@ -3,11 +3,11 @@ import gpu
 import shading { Vec2, exp }
 import ./ball { Ball, allowance }
 import ./course { Course }
-import ./gathering { Whereabouts }
+import ./gathering { Reach }
 import ./journey { Journey }
 import ./patch { Patch }
 import ./setup { Fan, Setup }
-import ./tally { shot_size }
+import ./tally { Place, shot_size }
 import ./timeline { Timeline }
 import ./timetable { Tick, last_tick, ticks_per_meter }
 
@@ -171,11 +171,16 @@ pub fn Shot.fade_over(self, meters: F32) -> F32 {
 }
 
 // Where each ball is at this moment, for the page to read back and count.
-pub fn Shot.whereabouts(self) -> gpu.Buffer<Whereabouts> {
+pub fn Shot.places(self) -> gpu.Buffer<Place> {
   members = @members
-  gpu.Buffer.filled_by(shot_size, k => {
+  gpu.Buffer.filled_by(shot_size, k => members.items()[k].ball.journey.place)
+}
+
+pub fn Shot.reaches(self) -> gpu.Buffer<Reach> {
+  members = @members
+  gathering.reaches(k => {
     member = members.items()[k]
-    Whereabouts { at: member.rebound.end, place: member.ball.journey.place }
+    if member.ball.is_rolling() { member.rebound.end } else { none }
   })
 }
 

@@ -5,7 +5,7 @@ import ./editing
 import ./inspection { Sighting, sight }
 import ./referee { Referee, is_on_time }
 import ./scenes { Scene }
-import ./tally { Place, Tally }
+import ./tally { Tally }
 
 test "all hundred thousand balls meet at the oval's other focus" {
   setup = Scene.oval.setup()
@@ -124,7 +124,7 @@ test "a whole shot keeps the rules among pockets and on a reshaped table, and wh
     if step % 3 == 0 { shot.turn_back() }
   }
 
-  (tally, seen) = (Tally.of(shot.whereabouts().items().map(ball => ball.place)), sightings(shot))
+  (tally, seen) = (Tally.of(shot.places().items()), sightings(shot))
   for place in 0..=shot.course.pockets.size {
     expect 1000 < tally.at(Place(place)) == seen.count(ball => ball.place == Place(place))
   }

@@ -144,9 +144,7 @@ test "a moment is just as in a fresh shot with the same turns, and keeps the rul
   }
 }
 
-fn Reel.tally(self) -> Tally {
-  Tally.of(@shot.whereabouts().items().map(ball => ball.place))
-}
+fn Reel.tally(self) -> Tally { Tally.of(@shot.places().items()) }
 
 test "going back takes balls out of pockets, and going on puts the same ones in" {
   set_time_limit(5m)
