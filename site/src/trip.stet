@@ -3,6 +3,7 @@
 //
 // The trip rolls balls of its own, so nothing has changed if it's given up.
 import ./patch { Patch }
+import ./setup { Setup }
 import ./shot { Shot }
 import ./timeline { Timeline }
 import ./timetable { Tick, ticks_per_meter, to_ticks }
@@ -16,12 +17,13 @@ const longest_step_with_trail = ticks_per_meter / 2
 // Even the trail of a thin fan has faded away after this many of its lengths.
 const lengths_that_show = 7
 
-// The brush only lights balls after `lights_from`, since the shot has already been that far. No
-// trail was left until `dark_until`.
+// The brush only lights balls after `lights_from`, since the shot has already been that far. New
+// balls have yet to be brushed there. No trail was left until `dark_until`.
 pub type Trip {
   pub readonly shot: Shot,
   turns: List<Tick>,
   lights_from: Tick,
+  has_new_balls: Bool = false,
   no_patch: Patch,
   dark_until: Tick = 0,
 }
@@ -33,6 +35,21 @@ pub fn Trip.new(from: Shot, timeline: Timeline) -> Trip {
     shot: if from.leads_to(timeline) { from } else { from.struck_again() },
     turns: timeline.turns,
     lights_from: min(from.now, timeline.parting(from.turns)),
+    no_patch: Patch([]),
+  }
+}
+
+// A trip from the strike of a changed table. No ball is lit until `brushed_at`, when it's as if the
+// stroke were made.
+pub fn Trip.on_changed(setup: Setup, timeline: Timeline, brushed_at: Tick) -> Trip {
+  proved require setup.is_playable()
+  claim result.shot.leads_to(timeline)
+
+  Trip {
+    shot: Shot.strike(setup),
+    turns: timeline.turns,
+    lights_from: brushed_at,
+    has_new_balls: true,
     no_patch: Patch([]),
   }
 }
@@ -62,6 +79,7 @@ pub fn Trip.step(edit self, timeline: Timeline, patch: Patch, trail_length: F32)
 
   if now < @lights_from {
     @shot.step_toward(timeline, u32(min(ticks, @lights_from - now)), @no_patch)
+    if @has_new_balls and @shot.now == @lights_from { @shot.light_up(patch) }
   } else {
     @shot.step_toward(timeline, u32(ticks), patch)
   }

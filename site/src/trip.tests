@@ -15,8 +15,13 @@ type Reel { shot: Shot, patch: Patch, timeline: Timeline = Timeline() }
 
 fn Reel.new(setup: Setup) -> Reel { Reel { shot: Shot.strike(setup), patch: Patch([]) } }
 
-fn Reel.travel(edit self) {
-  var trip = Trip(@shot, @timeline)
+fn Reel.travel(edit self) { @finish(Trip(@shot, @timeline)) }
+
+fn Reel.change(edit self, setup: Setup, brushed_at: Tick = 0) {
+  @finish(Trip.on_changed(setup, @timeline, brushed_at))
+}
+
+fn Reel.finish(edit self, take trip: Trip) {
   while not trip.shot.is_at(@timeline) { _ = trip.step(@timeline, @patch, trails) }
   @shot = trip.arrive(@patch)
 }
@@ -220,4 +225,42 @@ test "a trip goes on to a new moment, unless it has passed it, its trails or a n
   timeline.go_to(6_000_000)
   timeline.turn_back()
   expect not trip.will_do_for(timeline, trails)
+}
+
+test "a changed shot has the balls and the lights that playing it from its strike would have" {
+  set_time_limit(5m)
+  scene = each(Scene.oval, Scene.post, Scene.pool)
+  setup = reshaped(scene, [Stroke { handle: 0, x: 30, y: -50, adds: :pocket }])
+  stroke = [vec2(0.1, 0.3), vec2(0.9, 0.6)]
+  var changed = Reel(scene.setup()), played = Reel(setup)
+  changed.go_to(3000)
+  changed.turn_back()
+  changed.go_to(4500)
+  changed.brush(stroke)
+  lit_before = changed.lit()
+  changed.change(setup)
+
+  played.brush(stroke)
+  played.play(4, 750_000)
+  played.turn_back()
+  played.play(2, 750_000)
+  expect changed.shot.now == 4_500_000 and changed.shot.turns == [3_000_000]
+  expect differences(changed.balls(), played.balls()) == 0
+  expect differences(changed.lit(), played.lit()) == 0
+  expect setup != scene.setup() and differences(changed.lit(), lit_before) > 1000
+}
+
+test "a stroke that's newer than a change lights the changed shot from where it was made" {
+  set_time_limit(5m)
+  (setup, stroke) = (Scene.triangle.setup(), [vec2(0.2, 0.6), vec2(0.6, 0.4)])
+  millimeters = each(2000, 4000, 6000)
+  var changed = Reel(Scene.oval.setup()), brushed = Reel(setup)
+  changed.go_to(millimeters)
+  changed.brush(stroke)
+  changed.change(setup, brushed_at: 4_000_000)
+
+  brushed.go_to(min(millimeters, 4000))
+  brushed.brush(stroke)
+  brushed.go_to(millimeters)
+  expect differences(changed.lit(), brushed.lit()) == 0 and brushed.lit().has(true)
 }
