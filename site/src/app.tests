@@ -341,7 +341,7 @@ test "the keyboard's shortcuts work, and the help lists them" {
   tab.press("p")
   expect tab.is_visible("Play")
   tab.press("r")
-  expect tab.texts(css("#verdict")) == ["Repeating after 3 bounces"] and tab.is_visible("Pause")
+  expect tab.texts(css("#verdict")) == ["Repeating after 3 bounces"] and tab.is_visible("Play")
   tab.press("ctrl+z")
   expect tab.texts(css("#verdict")) == ["No return in 40 bounces"]
   tab.click("Redo")

@@ -5,7 +5,7 @@ import test_tabs { BrowserTab, css, wait }
 import ./disc { Disc }
 import ./onlooker {
   frame, go_to, is_on_the_way, map_light, number_in, open_page, point_at, point_at_map, press_at,
-  type_distance, wait_to_arrive, watch,
+  slow_down_jumps, turns, type_distance, wait_to_arrive, watch,
 }
 import ./path { Path }
 import ./referee { Motion, Referee, is_on_time }
@@ -312,4 +312,70 @@ test "on the GPU, a stroke that's made during a jump counts from the moment on s
   expect is_on_the_way(tab)
   wait_to_arrive(tab)
   expect film(1)[0] == brushed_first
+}
+
+test "on the GPU, the balls come home to a striking point that's moved while paused" {
+  set_time_limit(10m)
+  tab = open_page()
+  tab.click("Circle")
+  go_to(tab, "5")
+  tab.click("Turn back")
+  for meters in ["12", "10"] { go_to(tab, meters) }
+  press_at(tab, 0.3, 0.4)
+  wait_to_arrive(tab)
+  expect tab.is_visible("Play") and tab.is_visible("10.000 m of 12.000 m")
+  expect turns(tab) == ["Turn at 5.000 m"]
+  home = film(1)[0]
+  expect (home.setup.striker - vec2(0.3, 0.4)).length() < 0.01 and are_home(home)
+}
+
+test "on the GPU, the stroke outlasts a change, and lights what it would from the new strike" {
+  set_time_limit(10m)
+  tab = open_page()
+  go_to(tab, "2")
+  point_at_map(tab, 0.3, 30)
+  tab.pointer_down()
+  point_at_map(tab, 0.3, 60)
+  tab.pointer_up()
+  before = film(1)[0]
+  tab.press_in("Striking point", "up")
+  wait_to_arrive(tab)
+  (changed, count) = (film(1)[0], lit_count(tab))
+  expect 2000 < count < 10_000 and changed.lit != before.lit
+
+  tab.click("Strike")
+  expect seen_at(tab, "2") == changed and lit_count(tab) == count
+}
+
+test "on the GPU, a change lights from the strike, but a later stroke or an idle press doesn't" {
+  set_time_limit(10m)
+  tab = open_page()
+  tab.click("Triangle")
+  slow_down_jumps(tab)
+  go_to(tab, "60")
+  dab(tab)
+  (brushed, count) = (film(1)[0], lit_count(tab))
+  point_at(tab, 0, 0.36)
+  tab.pointer_down()
+  wait(frame)
+  tab.pointer_up()
+  expect film(1)[0] == brushed
+
+  // Undo overtakes the change, and is one itself.
+  tab.press_in("Striking point", "up")
+  tab.click("Undo")
+  wait_to_arrive(tab)
+  expect film(1)[0].balls == brushed.balls and lit_count(tab) > 4 * count
+
+  // Each step of a test runs some eight frames, so only one comes between the change and the
+  // stroke.
+  tab.click("Redo")
+  point_at_map(tab, 0.3, 20)
+  tab.press("ctrl+z")
+  expect is_on_the_way(tab)
+  tab.pointer_down()
+  expect is_on_the_way(tab)
+  tab.pointer_up()
+  wait_to_arrive(tab)
+  expect film(1)[0] == brushed and lit_count(tab) == count
 }

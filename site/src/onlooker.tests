@@ -14,6 +14,14 @@ pub fn open_page() -> BrowserTab {
   tab
 }
 
+// A long jump is quickest there, since few balls are left to roll.
+pub fn open_pool() -> BrowserTab {
+  tab = open_page()
+  tab.click("Pool")
+  tab.type("Pace", "0")
+  tab
+}
+
 // Draws this many frames.
 pub fn watch(tab: BrowserTab, frames: Int) {
   tab.set_gpu_drawing(true)
@@ -61,12 +69,28 @@ pub fn is_wood(color: TestColor) -> Bool { 35 < color.r < 110 and color.r > colo
 // The balls on the table, the balls in pockets, and the distance rolled.
 pub fn counts(tab: BrowserTab) -> List<Text> { tab.texts(css(".counts dd:not(#gathered)")) }
 
+pub fn rolled(tab: BrowserTab) -> Text { counts(tab)[2] }
+
 pub fn gathered(tab: BrowserTab) -> Text { tab.texts(css("#gathered"))[0] }
+
+pub fn millimeters_gathered(tab: BrowserTab) -> F64 {
+  gathered(tab).replace(" mm", "").replace(",", "").to_float() else panic("it isn't a number")
+}
+
+pub fn turns(tab: BrowserTab) -> List<Text> {
+  List.filled_by(
+    tab.count(css(".turns button")),
+    k => tab.name_of(css(".turns button:nth-of-type({k + 1})")),
+  )
+}
 
 pub fn type_distance(tab: BrowserTab, meters: Str) {
   tab.type("Distance in meters", meters)
   tab.press("enter")
 }
+
+// With the longest trails a jump goes only 4 m in a frame, so a test can look at it on the way.
+pub fn slow_down_jumps(tab: BrowserTab) { tab.type("Trails", "11") }
 
 pub fn is_on_the_way(tab: BrowserTab) -> Bool { tab.has_text(css(".timeline"), "Going to") }
 

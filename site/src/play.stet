@@ -20,8 +20,10 @@ pub var has_gpu: Bool? = none
 var table_canvas: HTMLCanvasElement? = none
 var map_canvas: HTMLCanvasElement? = none
 
-// The latest count of the balls. It's replaced whole, so its figures all belong to the moment `at`.
+// The latest count of the balls. It's replaced whole, so its figures all belong to the moment `at`
+// of the shot from `setup`.
 pub data Figures {
+  setup: Setup? = none,
   at: Tick = 0,
   tally: Tally = Tally(),
   lit: Int = 0,
@@ -57,7 +59,8 @@ task play {
   run while @has_gpu == true and @table_canvas is some(canvas) and @map_canvas is some(map)
 
   wishes = await Inspector.wishes()
-  var world = new_world(), strikes = session.strikes, strokes = brush.strokes_begun
+  var world = new_world(), strikes = session.strikes, changes = session.changes
+  var strokes = brush.strokes_begun
   var last_frame = await Window.next_frame(), last_count = 0.0
   loop {
     now = await Window.next_frame()
@@ -68,6 +71,10 @@ task play {
     world.fit(canvas, map)
     is_new_stroke = replace(edit strokes, brush.strokes_begun) != brush.strokes_begun
     world.brush(brush.stroke, is_new_stroke, @figures.lit)
+    if replace(edit changes, session.changes) != session.changes {
+      world.change_table(session.shot_setup)
+    }
+
     was_on_the_way = @is_on_the_way
     @is_on_the_way =
       not session.is_dragging and not world.catch_up(session.timeline, session.trail_length)
@@ -83,12 +90,19 @@ task play {
     world.draw_map(map)
 
     // The figures of a moment that's been gone to or paused at don't wait their turn.
-    are_figures_due = (session.is_paused or was_on_the_way) and @figures.at != world.shot.now
+    are_figures_due = (session.is_paused or was_on_the_way)
+      and (@figures.at != world.shot.now or @figures.setup != world.setup)
     if are_figures_due and not count.running or now - last_count >= time_between_counts {
       last_count = now
-      count(world.shot.places(), world.shot.reaches(), world.shot.lit_count(), world.shot.now)
+      count(
+        copy world.setup,
+        world.shot.places(),
+        world.shot.reaches(),
+        world.shot.lit_count(),
+        world.shot.now,
+      )
       if wishes is :one_ball_in(spacing) {
-        inspect(session.setup, world.shot.sample(spacing), world.shot.now)
+        inspect(copy world.setup, world.shot.sample(spacing), world.shot.now)
       }
     }
   }
@@ -97,10 +111,11 @@ task play {
 fn new_world() -> World {
   count.stop()
   @figures = Figures {}
-  World(session.setup)
+  World(session.shot_setup)
 }
 
 action count(
+  take setup: Setup,
   take places: gpu.Buffer<Place>,
   take reaches: gpu.Buffer<Reach>,
   take lit: gpu.Value<u32>,
@@ -110,6 +125,7 @@ action count(
 
   timeline_length = session.timeline.length()
   @figures = Figures {
+    setup,
     at: now,
     tally: Tally.of(await places.read()),
     lit: await lit.read(),

@@ -6,7 +6,7 @@ import ./brush
 import ./scenes { Scene }
 import ./search
 import ./setup { Playable, Setup }
-import ./timeline { Stop, Timeline }
+import ./timeline { Stop, Timeline, longest }
 
 // These are checked as the page is built.
 const scene_tables: List<Playable> = Scene.all.map(scene => {
@@ -32,14 +32,19 @@ pub live scene = Scene.all.first_where(choice => table_of(choice) == @in_play)
 // While something is being dragged, the shot waits, and this has the setup from before.
 var before_drag: Playable? = none
 pub live is_dragging = @before_drag is not none
+pub live shot_setup = (@before_drag else @in_play).setup
 
 var searched_in_vain: Setup? = none
 pub live has_search_failed = @searched_in_vain == @setup
 
 // The play loop strikes a new shot whenever this changes.
 pub var strikes = 0
+
+// And whenever this does, it works out the same moment again on the changed table.
+pub var changes = 0
 pub var is_paused = false
 pub var timeline = Timeline()
+live keeps_moment = @is_paused and @timeline.now <= longest
 
 // The page goes from table to table by itself, until the person takes a hand.
 pub var is_touring = @scene is not none
@@ -108,6 +113,7 @@ pub fn turn_back() {
 pub fn show(choice: Scene) {
   prepare_for(choice)
   put_in_play(table_of(choice))
+  @is_paused = false
   drop()
 }
 
@@ -116,7 +122,7 @@ fn prepare_for(choice: Scene) {
   brush.clear()
 }
 
-// Goes to another setup in one step, and strikes.
+// Goes to another setup in one step. That strikes, unless the shot is paused on the timeline.
 pub fn change(take changed: Setup) {
   proved require changed.is_playable()
 
@@ -139,13 +145,15 @@ fn put_in_play(take changed: Playable) {
 
 pub fn drop() {
   before = @before_drag.take() else return
-  if before != @in_play { @history.record(before) }
-  settle()
+  is_changed = before != @in_play
+  if is_changed { @history.record(before) }
+  settle(is_changed)
 }
 
-fn settle() {
+fn settle(is_changed: Bool = true) {
   if @scene is none { @saved.set(@setup) }
-  strike()
+  if not @keeps_moment { return strike() }
+  if is_changed { @changes += 1 }
 }
 
 pub fn go_back() {

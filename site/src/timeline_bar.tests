@@ -1,24 +1,10 @@
-import test_tabs { BrowserTab, css, role, wait }
+import test_tabs { css, role, wait }
 import ./onlooker {
   counts, frame, gathered, go_to, is_on_the_way, number_in, open_page, type_distance,
-  wait_to_arrive, watch, light_near,
+  wait_to_arrive, watch, light_near, millimeters_gathered, open_pool, rolled, turns,
 }
 
 with test_tabs
-
-fn rolled(tab: BrowserTab) -> Text { counts(tab)[2] }
-
-// A long jump is quickest there, since few balls are left to roll.
-fn open_pool() -> BrowserTab {
-  tab = open_page()
-  tab.click("Pool")
-  tab.type("Pace", "0")
-  tab
-}
-
-fn millimeters_gathered(tab: BrowserTab) -> F64 {
-  gathered(tab).replace(" mm", "").replace(",", "").to_float() else panic("it isn't a number")
-}
 
 test "on Oval, the balls can be caught at each focus" {
   set_time_limit(10m)
@@ -209,13 +195,6 @@ test "on a phone, the timeline is under the table, and can be dragged along" {
   // The longest reason moves nothing.
   type_distance(tab, "")
   expect not tab.overflows_horizontally(css("html")) and tab.bounding_box("Timeline") == track
-}
-
-fn turns(tab: BrowserTab) -> List<Text> {
-  List.filled_by(
-    tab.count(css(".turns button")),
-    k => tab.name_of(css(".turns button:nth-of-type({k + 1})")),
-  )
 }
 
 test "each turn is marked where it's made, until it's dropped, removed or there's a new shot" {

@@ -11,11 +11,11 @@ import ./patch { Patch }
 import ./path { Path }
 import ./plot
 import ./preview { Preview }
-import ./setup { Setup }
+import ./setup { Playable, Setup }
 import ./shot { Shot }
 import ./swarm
 import ./timeline { Timeline }
-import ./timetable { ticks_per_meter }
+import ./timetable { Tick, ticks_per_meter }
 import ./traces { Traces }
 import ./trip { Trip }
 import ./white_ball { Track }
@@ -31,8 +31,12 @@ const short_hop = ticks_per_meter / 20
 // A jump that's under way. Nothing of it is shown until it arrives.
 data Jump { trip: Trip, traces: Traces }
 
-// While there's a preview, it's drawn in place of the shot.
+// A table that's to replace the one on show, when a jump from its strike arrives.
+data Change { table: Playable, brushed_at: Tick = 0 }
+
+// `shot` was struck from `setup`. While there's a preview, it's drawn in place of the shot.
 pub type World {
+  pub readonly setup: Setup,
   pub readonly shot: Shot,
   traces: Traces,
   furniture: Furniture,
@@ -41,12 +45,14 @@ pub type World {
   palette: Palette = palette.plain,
   preview: Preview? = none,
   jump: Jump? = none,
+  change: Change? = none,
 }
 
 pub fn World.new(setup: Setup) -> World {
   proved require setup.is_playable()
 
   World {
+    setup,
     shot: Shot.strike(setup),
     traces: Traces(),
     furniture: Furniture(setup),
@@ -75,6 +81,13 @@ pub fn World.advance(edit self, timeline: Timeline, trail_length: F32) {
   }
 }
 
+// What's on show stays until `catch_up` has brought the changed shot to the moment.
+pub fn World.change_table(edit self, setup: Setup) {
+  proved require setup.is_playable()
+
+  (@change, @jump) = (Change { table: Playable(setup) }, none)
+}
+
 // Does a frame's share of getting to the timeline's moment, and returns whether it can now be
 // played to.
 pub fn World.catch_up(edit self, timeline: Timeline, trail_length: F32) -> Bool {
@@ -82,13 +95,18 @@ pub fn World.catch_up(edit self, timeline: Timeline, trail_length: F32) -> Bool 
   claim if result { @shot.leads_to(timeline) } else { identical(@shot, old @shot) }
 
   under_way = @jump.take()
-  if @shot.leads_to(timeline) and timeline.now - @shot.now <= short_hop { return true }
+  goes_on = @change is none and @shot.leads_to(timeline)
+  if @change is none and @preview is not none { @show_shot() }
+  if goes_on and timeline.now - @shot.now <= short_hop { return true }
 
   var jump = match take under_way {
     some(earlier) if earlier.trip.will_do_for(timeline, trail_length) => earlier
     else => Jump {
-      trip: Trip(@shot, timeline),
-      traces: if @shot.leads_to(timeline) { @traces.duplicate() } else { @traces.blank_like() },
+      trip: match @change {
+        some(change) => Trip.on_changed(change.table.setup, timeline, change.brushed_at)
+        none => Trip(@shot, timeline)
+      },
+      traces: if goes_on { @traces.duplicate() } else { @traces.blank_like() },
     }
   }
 
@@ -103,6 +121,11 @@ pub fn World.catch_up(edit self, timeline: Timeline, trail_length: F32) -> Bool 
     if jump.trip.shot.is_at(timeline) {
       Jump { trip, traces } = take jump
       (@shot, @traces) = (trip.arrive(@patch), traces)
+      if @change.take() is some(change) {
+        @setup = change.table.setup
+        @show_shot()
+      }
+
       return true
     }
   }
@@ -118,6 +141,10 @@ pub fn World.show_preview(edit self, setup: Setup) {
   (@preview, @furniture, @track) = (Preview(setup), Furniture(setup), Track(Path.of(setup)))
 }
 
+fn World.show_shot(edit self) {
+  (@preview, @furniture, @track) = (none, Furniture(@setup), Track(Path.of(@setup)))
+}
+
 // Lights the balls that have bounced under the stroke. A new stroke starts afresh.
 pub fn World.brush(edit self, stroke: [Vec2], is_new: Bool, lit_count: Int) {
   if is_new or stroke.size < @patch.stroke.size {
@@ -128,6 +155,7 @@ pub fn World.brush(edit self, stroke: [Vec2], is_new: Bool, lit_count: Int) {
 
   // A stroke is made at the moment on show, so a jump has to set out again from there.
   if is_new or stroke != @patch.stroke { (@patch, @jump) = (Patch(stroke), none) }
+  if is_new and edit @change is some(change) { change.brushed_at = @shot.now }
   if stroke.is_empty() { return }
 
   @shot.light_up(@patch)

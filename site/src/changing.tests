@@ -1,0 +1,132 @@
+// What a change to the table does to a shot that's paused.
+import test_tabs { BrowserTab, css, wait }
+import ./onlooker {
+  counts, frame, gathered, go_to, is_on_the_way, millimeters_gathered, number_in, open_page,
+  open_pool, rolled, slow_down_jumps, turns, type_distance, wait_to_arrive,
+}
+
+with test_tabs
+
+fn expect_paused(tab: BrowserTab, meters: Str, gathered_within: F64) {
+  wait_to_arrive(tab)
+  expect tab.is_visible("Play") and rolled(tab) == meters
+  expect millimeters_gathered(tab).is_near(gathered_within, 0.2)
+}
+
+// The pace has to be 1 m/s.
+fn expect_new_shot(tab: BrowserTab) {
+  expect tab.is_visible("Pause") and tab.value("Timeline") == "0" and turns(tab).is_empty()
+  wait(1s)
+  expect tab.is_visible("1.0 m of 10.0 m")
+}
+
+test "nudging a cushion at 3 m takes the meeting apart, and Undo puts it together" {
+  set_time_limit(10m)
+  tab = open_page()
+  go_to(tab, "3")
+  tab.press_in("Cushion C", "up")
+  expect_paused(tab, "3.000 m", 75.6)
+  for _ in 0..2 { tab.press("up") }
+  expect_paused(tab, "3.000 m", 223.5)
+  for _ in 0..3 { tab.click("Undo") }
+  expect_paused(tab, "3.000 m", 0)
+  expect tab.is_disabled("Undo")
+  tab.click("Redo")
+  expect_paused(tab, "3.000 m", 75.6)
+}
+
+test "the striking point can be nudged at 3 m, and Play goes on from there" {
+  set_time_limit(10m)
+  tab = open_page()
+  go_to(tab, "3")
+  tab.press_in("Striking point", "up")
+  expect_paused(tab, "3.000 m", 76.9)
+  tab.click("Play")
+  wait(1s)
+  expect rolled(tab) == "4.0 m"
+}
+
+test "a pocket that's cut at 3 m already holds the balls that would have fallen in" {
+  set_time_limit(10m)
+  tab = open_page()
+  go_to(tab, "3")
+  tab.press_in("Go", "k")
+  expect_paused(tab, "3.000 m", 0)
+  (rolling, pocketed) = (number_in(counts(tab)[0]), number_in(counts(tab)[1]))
+  expect (pocketed - 19_644).abs() <= 5 and rolling + pocketed == 100_000
+  expect tab.texts(css(".held")) == [counts(tab)[1]]
+}
+
+test "the fan can be narrowed at 0.25 m" {
+  set_time_limit(10m)
+  tab = open_page()
+  go_to(tab, "0.25")
+  tab.type("Fan", "8")
+  expect_paused(tab, "0.250 m", 183.3)
+  expect tab.is_visible("90°")
+}
+
+test "choosing a table, a change while playing, Strike and Tour each start a new shot" {
+  set_time_limit(10m)
+  tab = open_page()
+  tab.click("Circle")
+  go_to(tab, "5")
+  tab.click("Turn back")
+  go_to(tab, "4")
+  tab.click("Lens")
+  expect_new_shot(tab)
+  tab.press_in("Striking point", "up")
+  expect_new_shot(tab)
+
+  // The last of these is the table that's already in play.
+  for button in ["Strike", "Tour", "Oval"] {
+    go_to(tab, "3")
+    tab.click("Turn back")
+    go_to(tab, "3")
+    tab.click(button)
+    expect_new_shot(tab)
+  }
+}
+
+test "a change keeps the moment at 1,000 m, and starts a new shot past that" {
+  set_time_limit(10m)
+  tab = open_pool()
+  go_to(tab, "1000")
+  tab.press_in("Striking point", "down")
+  wait_to_arrive(tab)
+  expect tab.is_visible("Play") and tab.is_visible("1000.000 m of 1000.000 m")
+  tab.click("Play")
+  wait(frame)
+  tab.click("Pause")
+  tab.press_in("Striking point", "up")
+  expect_new_shot(tab)
+}
+
+test "a change during a jump keeps its end and the figures on show, and the latest change wins" {
+  set_time_limit(10m)
+  tab = open_page()
+  slow_down_jumps(tab)
+  go_to(tab, "3")
+  type_distance(tab, "60")
+  for target in ["Cushion C", "Striking point"] {
+    tab.press_in(target, "up")
+    wait(frame)
+    expect tab.is_visible("Going to 60.000 m…")
+    expect rolled(tab) == "3.000 m" and gathered(tab) == "0.0 mm"
+  }
+
+  wait_to_arrive(tab)
+  changed = gathered(tab)
+  expect tab.is_visible("Play") and tab.is_visible("60.000 m of 60.000 m") and changed != "0.0 mm"
+  tab.click("Strike")
+  go_to(tab, "60")
+  expect gathered(tab) == changed
+
+  // Play can be pressed on the way too, and then the shot is playing.
+  tab.click("Undo")
+  wait(frame)
+  expect is_on_the_way(tab)
+  tab.click("Play")
+  tab.click("Undo")
+  expect_new_shot(tab)
+}
