@@ -2,7 +2,8 @@
 import test_tabs { BrowserTab, css, wait }
 import ./onlooker {
   counts, frame, gathered, go_to, is_on_the_way, millimeters_gathered, number_in, open_page,
-  open_pool, rolled, slow_down_jumps, turns, type_distance, wait_to_arrive,
+  open_pool, rolled, slow_down_jumps, turns, type_distance, wait_to_arrive, brightness,
+  is_bare_cloth, is_wood, light_near, map_light, point_at, press_at, table_color, watch,
 }
 
 with test_tabs
@@ -129,4 +130,61 @@ test "a change during a jump keeps its end and the figures on show, and the late
   tab.click("Play")
   tab.click("Undo")
   expect_new_shot(tab)
+}
+
+test "the curves follow a drag, and the moment is back when it's let go" {
+  set_time_limit(10m)
+  tab = open_page()
+  go_to(tab, "0.25")
+
+  // The first drag never moves, and the second bends the cushion.
+  for end in [-1.08, -0.7] {
+    point_at(tab, 0, -1.08)
+    tab.pointer_down()
+    if end != -1.08 { point_at(tab, 0, end) }
+    watch(tab, 1)
+    expect light_near(tab, 0.6, 0.3) > 60 and is_wood(table_color(tab, 0, end - 0.04))
+    tab.pointer_up()
+    expect_paused(tab, "0.250 m", 250)
+    watch(tab, 1)
+    expect is_bare_cloth(table_color(tab, 0.6, 0.3)) and is_wood(table_color(tab, 0, end - 0.04))
+    expect light_near(tab, -0.791, 0) > 170
+  }
+}
+
+test "on the way the table isn't blank, and no pocket shows another's count" {
+  set_time_limit(10m)
+  tab = open_pool()
+  go_to(tab, "2")
+  before = counts(tab)
+  slow_down_jumps(tab)
+  type_distance(tab, "1000")
+
+  // The old picture stays at first, with its post and its ring of balls.
+  tab.press_in("Center of post 1", "delete")
+  watch(tab, 1)
+  expect is_wood(table_color(tab, 0.62, 0)) and light_near(tab, 1.129, 0.684) > 100
+  expect tab.texts(css(".held")).sum(number_in) == number_in(before[1])
+
+  tab.press_in("Center of pocket 1", "delete")
+  watch(tab, 1)
+  expect not is_wood(table_color(tab, 0.62, 0)) and light_near(tab, -0.6, 0.1) > 100
+  expect is_on_the_way(tab) and counts(tab) == before and tab.count(css(".held")) == 0
+
+  go_to(tab, "2")
+  held = tab.texts(css(".held")).map(number_in)
+  expect held.size == 5 and held.sum() == number_in(counts(tab)[1])
+}
+
+test "changes that arrive or are overtaken leave nothing behind on the GPU" {
+  set_time_limit(10m)
+  tab = open_pool()
+  go_to(tab, "1")
+  for _ in 0..2 { tab.press_in("Striking point", "down") }
+  before = tab.memory()
+  for _ in 0..3 { tab.press("down") }
+  type_distance(tab, "1000")
+  for _ in 0..2 { tab.press_in("Striking point", "down") }
+  go_to(tab, "1")
+  expect tab.memory() - before < 200_000
 }

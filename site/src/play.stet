@@ -33,6 +33,10 @@ pub data Figures {
 
 pub var figures = Figures {}
 
+// Pockets are counted by their numbers, which may stand for others until a changed shot arrives.
+pub live are_pockets_counted =
+  @figures.setup is not some(counted) or counted.pockets == session.shot_setup.pockets
+
 // Whether the moment that was asked for is still being worked out.
 pub var is_on_the_way = false
 

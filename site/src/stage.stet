@@ -143,6 +143,7 @@ view Handles() {
       </span>
     }
     for k, pocket in session.setup.pockets key k {
+      if not play.are_pockets_counted { continue }
       beside = pocket.center - direction_from_middle(pocket.center) * (pocket.radius + 0.1)
       at = framing.fraction_of(beside) * 100
       <span class="held" style.left="{at.x}%" style.top="{at.y}%">

@@ -1,4 +1,4 @@
-import test_tabs { BrowserTab, wait }
+import test_tabs { BrowserTab, css, wait }
 import ./onlooker {
   brightness, frame, go_to, is_bare_cloth, map_light, open_page, press_at, table_color, watch,
 }
@@ -66,4 +66,31 @@ test "after a long jump, the map has earlier bounces, and the trails that have f
   // The fan has bounced at the top right, and then across from there.
   watch_jump(tab, "3.5")
   expect is_bare_cloth(table_color(tab, 0.23, -0.36)) and map_light(tab, 0.83, 0) > 150
+}
+
+// In this window the circle's caption takes two lines, so the change resizes the table too.
+test "a change while paused leaves the changed shot's trails and map, and none of the old ones" {
+  set_time_limit(10m)
+  tab = open_circle()
+  tab.resize(830, 699)
+  tab.click("Undo")
+  go_to(tab, "0")
+  watch_jump(tab, "1.2")
+
+  // This is the bounce of the ball that was struck straight up from off center.
+  (height, old_bounce) = (tab.bounding_box(css("#table")).height, map_light(tab, 0.219, 33.6))
+
+  tab.set_gpu_drawing(true)
+  tab.click("Redo")
+  wait(frame)
+  changed = (light_at_radius(tab, 0.3), light_at_radius(tab, 0.8), map_light(tab, 0.219, 33.6))
+  expect tab.bounding_box(css("#table")).height != height
+  expect map_light(tab, 0.56, 0) > 150 and changed.0 > 45 and changed.2 < 45 < old_bounce
+
+  tab.set_gpu_drawing(false)
+  tab.click("Strike")
+  go_to(tab, "0")
+  watch_jump(tab, "1.2")
+  expect changed
+    == (light_at_radius(tab, 0.3), light_at_radius(tab, 0.8), map_light(tab, 0.219, 33.6))
 }

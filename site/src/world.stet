@@ -81,10 +81,12 @@ pub fn World.advance(edit self, timeline: Timeline, trail_length: F32) {
   }
 }
 
-// What's on show stays until `catch_up` has brought the changed shot to the moment.
+// What's on show stays until `catch_up` has brought the changed shot to the moment. But a key
+// that's held down may never let it arrive, so then the curves follow, as in a drag.
 pub fn World.change_table(edit self, setup: Setup) {
   proved require setup.is_playable()
 
+  if @change is not none or @preview is not none { @show_preview(setup) }
   (@change, @jump) = (Change { table: Playable(setup) }, none)
 }
 
