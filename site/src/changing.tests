@@ -132,6 +132,46 @@ test "a change during a jump keeps its end and the figures on show, and the late
   expect_new_shot(tab)
 }
 
+// Where each handle is, and the width of the fan.
+fn table_on_show(tab: BrowserTab) -> List<Text?> {
+  count = tab.count(css(".handle"))
+  List.filled_by(count, k => tab.attribute(css("#handle-{k}"), "style")) + [some(tab.value("Fan"))]
+}
+
+fn expect_change_keeps_moment(tab: BrowserTab, change: fn()) {
+  before = table_on_show(tab)
+  change()
+  wait_to_arrive(tab)
+  expect table_on_show(tab) != before
+  expect tab.is_visible("Play") and tab.is_visible("0.300 m of 10.500 m")
+  expect turns(tab) == ["Turn at 0.200 m", "Turn at 0.700 m"]
+}
+
+test "no kind of change while paused moves the moment or a mark, or starts the shot playing" {
+  set_time_limit(10m)
+  tab = open_pool()
+  for meters in ["0.2", "0.7"] {
+    go_to(tab, meters)
+    tab.click("Turn back")
+  }
+
+  for meters in ["10.5", "0.3"] { go_to(tab, meters) }
+  for (target, key) in [
+    ("Cushion A", "down"), ("Corner after A", "down"), ("Center of post 1", "up"),
+    ("Edge of post 1", "left"), ("Center of pocket 1", "right"), ("Edge of pocket 1", "right"),
+    ("Center of post 2", "delete"), ("Center of pocket 2", "delete"), ("Aim", "left"),
+    ("Fan", "left"), ("Go", "o"), ("Go", "k"), ("Go", "r"), ("Go", "ctrl+z"),
+    ("Go", "ctrl+shift+z"),
+  ] {
+    expect_change_keeps_moment(tab, () => tab.press_in(target, key))
+  }
+
+  for (tool, x) in [("Move", -1.1), ("Add post", -0.6), ("Cut pocket", 0.5), ("Erase", -0.6)] {
+    tab.click(tool)
+    expect_change_keeps_moment(tab, () => press_at(tab, x, 0.5))
+  }
+}
+
 test "the curves follow a drag, and the moment is back when it's let go" {
   set_time_limit(10m)
   tab = open_page()

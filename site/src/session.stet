@@ -44,7 +44,6 @@ pub var strikes = 0
 pub var changes = 0
 pub var is_paused = false
 pub var timeline = Timeline()
-live keeps_moment = @is_paused and @timeline.now <= longest
 
 // The page goes from table to table by itself, until the person takes a hand.
 pub var is_touring = @scene is not none
@@ -125,6 +124,7 @@ fn prepare_for(choice: Scene) {
 // Goes to another setup in one step. That strikes, unless the shot is paused on the timeline.
 pub fn change(take changed: Setup) {
   proved require changed.is_playable()
+  claim never uses strike except [keep_moment_or_strike]
 
   drag(changed)
   drop()
@@ -133,6 +133,7 @@ pub fn change(take changed: Setup) {
 // Shows a setup without striking. However many calls there are before `drop`, they're one step.
 pub fn drag(take changed: Setup) {
   proved require changed.is_playable()
+  claim @is_paused == old @is_paused and @timeline == old @timeline
 
   put_in_play(Playable(changed))
 }
@@ -144,6 +145,8 @@ fn put_in_play(take changed: Playable) {
 }
 
 pub fn drop() {
+  claim never uses strike except [keep_moment_or_strike]
+
   before = @before_drag.take() else return
   is_changed = before != @in_play
   if is_changed { @history.record(before) }
@@ -152,16 +155,32 @@ pub fn drop() {
 
 fn settle(is_changed: Bool = true) {
   if @scene is none { @saved.set(@setup) }
-  if not @keeps_moment { return strike() }
+  keep_moment_or_strike(is_changed)
+}
+
+fn keep_moment_or_strike(is_changed: Bool) {
+  // Up to 1,000 m, a change while paused moves neither the moment nor a mark, and doesn't play.
+  spec is_kept = old @is_paused and old @timeline.now <= 1_000_000_000
+  claim @is_paused == is_kept and @timeline == if is_kept { old @timeline } else { Timeline() }
+
+  // The play loop is told of each change, in one way or the other.
+  claim @strikes == old @strikes + if is_kept { 0 } else { 1 }
+  claim @changes == old @changes + if is_kept and is_changed { 1 } else { 0 }
+
+  if not @is_paused or @timeline.now > longest { return strike() }
   if is_changed { @changes += 1 }
 }
 
 pub fn go_back() {
+  claim never uses strike except [keep_moment_or_strike]
+
   stop_tour()
   if not @is_dragging and @history.undo(edit @in_play) { settle() }
 }
 
 pub fn go_forward() {
+  claim never uses strike except [keep_moment_or_strike]
+
   stop_tour()
   if not @is_dragging and @history.redo(edit @in_play) { settle() }
 }

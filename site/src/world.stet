@@ -96,6 +96,10 @@ pub fn World.catch_up(edit self, timeline: Timeline, trail_length: F32) -> Bool 
   // The shot on show is never one that's part of the way there.
   claim if result { @shot.leads_to(timeline) } else { identical(@shot, old @shot) }
 
+  // The old table's shot is never played on in place of a changed one.
+  claim if result and old @change is some(change) { identical(@setup, change.table.setup) }
+  claim if result { @change is none } else { identical(@change, old @change) }
+
   under_way = @jump.take()
   goes_on = @change is none and @shot.leads_to(timeline)
   if @change is none and @preview is not none { @show_shot() }
