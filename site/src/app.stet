@@ -110,6 +110,10 @@ view Help() {
       "Each turning back leaves a mark there, and turning back on a mark removes it."
     </p>
     <p>
+      "Change the table while the shot is paused, and it stays at that moment with its marks, so you can see what the change does there. "
+      "That goes for the striking point, the aim, the fan, Undo and Redo too. A change while it's playing, or past 1,000 m, strikes a new shot."
+    </p>
+    <p>
       "The arrow keys move a handle or the brush. With Shift, a handle takes smaller steps and the brush draws a stroke. "
       "Delete removes a post or a pocket."
     </p>

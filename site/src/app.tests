@@ -348,6 +348,7 @@ test "the keyboard's shortcuts work, and the help lists them" {
   expect tab.texts(css("#verdict")) == ["Repeating after 3 bounces"]
   tab.click("Help")
   expect tab.has_text(role(:dialog), "Turn back")
+  expect tab.has_text(role(:dialog), "while the shot is paused, and it stays at that moment")
   tab.click("Close")
   expect not tab.is_visible(role(:dialog))
 }
