@@ -61,3 +61,62 @@ aren't raised again.
 - **Two figures are looser than they sound,** and did no harm. Cushions were pushed 0.6 mm into each
   other, where README.md says about 0.1. On Circle, balls that are turned back at 100 m "come home" to
   within 4.1 mm.
+
+## 2027-01-09, at 5399ed6
+
+A second look at the same code, where the first didn't go. Four bugs, all in the page's layout and
+controls. No label was seen to be false. The three bugs above weren't tried again.
+
+### What was tried
+
+- **On the page, with the software GPU:** short windows, a touch screen held both ways, the keyboard's
+  focus across changes, handles that overlap, a drag that's let go off the table, losing the GPU during
+  a drag, a tab that's hidden during a jump, a very long stroke, and turning back at up to 100 m from
+  eleven striking points on Circle and Triangle.
+- **On the CPU, on 400 randomly reshaped tables:** the referee bore out all 2,916 "Repeating" and
+  "Pocketed" labels from a sweep of the aim, and over 2,100 paths from Find a repeat. Each table came
+  back unchanged from its saved text.
+- **Not tried:** a real phone, a real GPU, or a browser other than Chromium.
+
+### Bugs, worst first
+
+1. **On a phone that's held sideways, there's no table.**
+   - Input: open the page on a touch screen of 844 × 390 px.
+   - Right: the table shows, as it does upright, and at 820 × 390, where it has 312 px of height.
+   - Seen: the table's height is 0. The timeline comes straight after the list of tables, and there's no
+     table to scroll to. It has 16 px at 852 × 393, 58 px at 915 × 412 and 113 px at 932 × 430. With a
+     mouse at 844 × 390 it has 69 px, most of it under the letters.
+2. **Undo and Redo move the keyboard to another handle, so the next arrow changes the wrong thing.**
+   - Input: on Oval, press O, Tab to cushion C, press Ctrl+Z, and press Up.
+   - Right: the post goes and C bends, since she hasn't left C.
+   - Seen: the focus jumps to E, and Up bends E, which also loses the Redo. From the striking point,
+     that Undo leaves nothing focused, and Redo jumps to cushion H.
+3. **On a phone, a finger can't pick up Pool's pockets.**
+   - Input: on a touch screen of 390 × 844 px, choose Pool, and drag the bottom middle pocket or the
+     bottom right one.
+   - Right: some part of the pocket moves it, as with a mouse at 1,366 px. README.md says that pockets
+     can be moved.
+   - Seen: none of 42 drags, from points all over those two pockets, moved either. Dragging the middle
+     one bends cushion C.
+4. **Erase can take away a post when a pocket is pressed.**
+   - Input: on Oval, press O and then K. Choose Erase, and press 0.175 m above the center, which is in
+     the pocket, 25 mm from its middle and 15 mm clear of the post.
+   - Right: the pocket goes. The page says "Press on a post or a pocket to take it away".
+   - Seen: the post goes, and the pocket stays. Undo brings it back.
+
+### For the owner to decide
+
+- **Help promises too much of Circle.** It says that the balls "all come home, from up to a hundred
+  meters". Struck from 0.3 m right of the center and 1 m below it, they're gathered within 63.6 mm when
+  they should be home from 100 m. From nearby it's 30.9 mm after only 50 m. Triangle's worst was 1.2 mm.
+- **Find another can find the same path, and doesn't say so.** On Triangle, press K and Find a repeat.
+  Each Find another then gives the very same 6 bounces, and restarts a playing shot without its marks.
+  That happened on 32 of the 400 tables. Should it say "None found"?
+- **Cut pocket doesn't cut at a corner or at a cushion's letter,** which is where Pool has its own. The
+  press picks up the handle, though the advice says to press on "the cloth or a cushion".
+- **A post that stands in a pocket can't be dragged.** It's drawn on top, but the pocket moves.
+- **Delete moves the focus to the next post or pocket,** so holding it on Pool's first post erases all
+  nine.
+- **A stroke stops in silence after 1,000 moves of the pointer,** which is some 17 seconds of scribbling
+  at 60 a second. A new stroke replaces it, so it can't be carried on.
+- **Weave and Stadium become "A table of your own"** when the fan is moved and put back. Oval doesn't.
