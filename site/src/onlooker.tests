@@ -4,10 +4,11 @@ import test_tabs { BrowserTab, TestColor, becomes_true, css, open_blank_tab, wai
 
 pub const frame = 250ms
 
-pub fn open_page() -> BrowserTab {
+pub fn open_page(width: Int = 960, height: Int = 699, has_touch: Bool = false) -> BrowserTab {
   tab = open_blank_tab()
   tab.add_gpu()
-  tab.resize(960, 699)
+  if has_touch { tab.add_touch_screen() }
+  tab.resize(width, height)
   tab.set_frame_rate(4)
   tab.set_gpu_drawing(false)
   tab.visit("/")
