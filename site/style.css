@@ -4,9 +4,10 @@
 :root { color-scheme: dark; --background: light-dark(white, #090a11); --muted: light-dark(#f3f3f6, #1a1e31); --secondary: var(--muted); --font-size: 14px; --brass: #e3b465; --ink: #dfe3f0; --faint: #929ab4; --rule: #1f2336; }
 html, body { margin: 0; height: 100%; background: #090a11; color: var(--ink); }
 
+/* The table takes the height that's left. In a short window it keeps 240px, and the page scrolls. */
 main {
   display: grid;
-  grid-template: "header aside" auto "stage aside" minmax(0, 1fr) "footer aside" auto / minmax(0, 1fr) clamp(20rem, 33vw, 40rem);
+  grid-template: "header aside" auto "stage aside" minmax(240px, 1fr) "footer aside" auto / minmax(0, 1fr) clamp(20rem, 33vw, 40rem);
   height: 100dvh;
 }
 
