@@ -1,5 +1,6 @@
 import json
 import test_tabs { BrowserTab, css, open_tab, wait }
+import ./onlooker { open_page, point_at }
 import ./outline { Outline }
 
 with test_tabs
@@ -87,4 +88,31 @@ test "two tabs each keep their own table, and the page goes on if it can't save"
   first.set_storage_full(true)
   first.press("o")
   expect rim(first) == "ABCDEFGH12" and rim(second) == "AB1" and rim(open_tab("/")) == "AB1"
+}
+
+// Presses at the first of these places on the table, and lets go at the last.
+fn drag_through(tab: BrowserTab, places: [(F64, F64)]) {
+  for k, (x, y) in places {
+    point_at(tab, x, y)
+    if k == 0 { tab.pointer_down() }
+  }
+
+  tab.pointer_up()
+}
+
+test "a click that changes nothing leaves the table that another tab saved" {
+  set_time_limit(5m)
+  (first, second) = (open_page(), open_page())
+  first.press("o")
+  second.click("Lens")
+  for _ in 0..2 { second.press("o") }
+  first.click("Cushion C")
+  first.press_in("Cushion C", "delete")
+  drag_through(first, [(-1.041, 0.0), (-0.7, 0.4), (-1.03, 0.01)])
+  second.reload()
+  expect rim(second) == "AB12"
+
+  first.press_in("Cushion C", "up")
+  second.reload()
+  expect rim(second) == "ABCDEFGH1" and second.count(css(".focus")) == 0
 }
