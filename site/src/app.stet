@@ -14,6 +14,9 @@ import ./timeline_bar
 
 with Inspector = Nobody {}
 
+// Nothing is saved but at the end of a drag or a change, or by Undo or Redo.
+claim never uses Storage.set except [session.settle]
+
 view Page() {
   <main on.keydown={commands.press(event)}>
     <header>

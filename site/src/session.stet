@@ -147,6 +147,9 @@ fn put_in_play(take changed: Playable) {
 pub fn drop() {
   claim never uses strike except [keep_moment_or_strike]
 
+  // Only a change replaces the saved table, which may be another tab's.
+  claim if old @before_drag is not some(start) or start == old @in_play { Storage.set never called }
+
   before = @before_drag.take() else return
   is_changed = before != @in_play
   if is_changed { @history.record(before) }

@@ -1,5 +1,7 @@
 import json
+import shading { vec2 }
 import test_tabs { BrowserTab, css, open_tab, wait }
+import ./disc { Disc }
 import ./onlooker { open_page, point_at }
 import ./outline { Outline }
 
@@ -115,4 +117,55 @@ test "a click that changes nothing leaves the table that another tab saved" {
   first.press_in("Cushion C", "up")
   second.reload()
   expect rim(second) == "ABCDEFGH1" and second.count(css(".focus")) == 0
+}
+
+// Something has been saved that isn't this tab's table, as if by another tab.
+fn expect_no_save(tab: BrowserTab, gesture: fn()) {
+  tab.store(:local, "table", json.encode(Scene.lens.setup()))
+  before = tab.stored(:local, "table")
+  gesture()
+  expect tab.stored(:local, "table") == before
+}
+
+test "no press, drag or key saves anything unless it changes the table" {
+  set_time_limit(10m)
+  tab = open_page()
+  own = Setup {
+    ..Scene.post.setup(),
+    posts: [Disc { center: vec2(0.3, 0.2), radius: 0.04 }],
+    pockets: List.filled_by(8, k => Disc { center: vec2(F32(k) * 0.23 - 0.8, -0.6), radius: 0.1 }),
+  }
+
+  tab.store(:local, "table", json.encode(own))
+  tab.reload()
+  tab.click("Pause")
+
+  for handle in [
+    "Cushion C", "Corner after A", "Center of post 1", "Edge of pocket 2", "Aim", "Striking point",
+  ] {
+    expect_no_save(tab, () => tab.click(handle))
+    box = tab.bounding_box(handle)
+    (x, y) = (box.x + box.width / 2, box.y + box.height / 2)
+    expect_no_save(tab, () => {
+      tab.point_at(css("main"), x, y)
+      tab.pointer_down()
+      for aside in [25.0, 0.0] { tab.point_at(css("main"), x - aside, y - aside) }
+      tab.pointer_up()
+    })
+  }
+
+  // The post can't be any smaller, there's no room for a ninth pocket, and there's nothing to undo.
+  for (target, key) in [
+    ("Cushion C", "delete"), ("Edge of post 1", "right"), ("Aim", "k"), ("Aim", "ctrl+z"),
+    ("Aim", "ctrl+shift+z"), ("Aim", "s"),
+  ] {
+    expect_no_save(tab, () => tab.press_in(target, key))
+  }
+
+  for tool in ["Move", "Add post", "Cut pocket", "Erase"] {
+    tab.click(tool)
+    expect_no_save(tab, () => drag_through(tab, [(1.5, 0.5)]))
+  }
+
+  expect tab.is_disabled("Undo")
 }
