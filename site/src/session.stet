@@ -146,18 +146,19 @@ fn put_in_play(take changed: Playable) {
 
 pub fn drop() {
   claim never uses strike except [keep_moment_or_strike]
-
-  // Only a change replaces the saved table, which may be another tab's.
   claim if old @before_drag is not some(start) or start == old @in_play { Storage.set never called }
 
   before = @before_drag.take() else return
-  is_changed = before != @in_play
-  if is_changed { @history.record(before) }
-  settle(is_changed)
+  if before != @in_play { @history.record(before) }
+  settle(before)
 }
 
-fn settle(is_changed: Bool = true) {
-  if @scene is none { @saved.set(@setup) }
+fn settle(before: Playable) {
+  // Only a change replaces the saved table, which may be another tab's.
+  claim if before == old @in_play { Storage.set never called }
+
+  is_changed = before != @in_play
+  if is_changed and @scene is none { @saved.set(@setup) }
   keep_moment_or_strike(is_changed)
 }
 
@@ -178,14 +179,16 @@ pub fn go_back() {
   claim never uses strike except [keep_moment_or_strike]
 
   stop_tour()
-  if not @is_dragging and @history.undo(edit @in_play) { settle() }
+  before = copy @in_play
+  if not @is_dragging and @history.undo(edit @in_play) { settle(before) }
 }
 
 pub fn go_forward() {
   claim never uses strike except [keep_moment_or_strike]
 
   stop_tour()
-  if not @is_dragging and @history.redo(edit @in_play) { settle() }
+  before = copy @in_play
+  if not @is_dragging and @history.redo(edit @in_play) { settle(before) }
 }
 
 pub fn find_repeat() {

@@ -141,7 +141,7 @@ test "no press, drag or key saves anything unless it changes the table" {
   tab.click("Pause")
 
   for handle in [
-    "Cushion C", "Corner after A", "Center of post 1", "Edge of pocket 2", "Aim", "Striking point",
+    "Cushion C", "Corner after A", "Edge of post 1", "Center of pocket 2", "Aim", "Striking point",
   ] {
     expect_no_save(tab, () => tab.click(handle))
     box = tab.bounding_box(handle)

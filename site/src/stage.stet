@@ -20,7 +20,8 @@ table Tool | title: Str   | advice: Str {
 }
 
 // `offset` leads from the pointer to the handle, so that a handle doesn't jump as it's picked up.
-data Grip { handle: Handle, offset: Vec2, pointer: Int }
+// `picked_up_at` is none for something that the press itself put there.
+data Grip { handle: Handle, offset: Vec2, pointer: Int, picked_up_at: Vec2? = none }
 
 var tool = Tool.move
 var pressed_handle: Handle? = none
@@ -42,6 +43,7 @@ fn press(event: PointerEvent) {
       handle: held,
       offset: editing.position(session.setup, held) - point,
       pointer: event.id,
+      picked_up_at: point,
     }
 
     session.drag(session.setup)
@@ -69,13 +71,19 @@ fn use_tool(point: Vec2) -> Handle? {
 }
 
 fn follow(event: PointerEvent) {
-  Grip { handle, offset, pointer } = @grip else return
+  Grip { handle, offset, pointer, picked_up_at } = @grip else return
 
   // Any other change ends the drag, since the handle may now stand for something else.
   if pointer != event.id or not session.is_dragging { return }
 
+  // Dragging a handle back to the same pixel would leave rounding behind, and count as a change.
+  (point, pixel) = (point_of(event), Framing(event.width, event.height).pixel)
+  if picked_up_at is some(start) and (point - start).length() < pixel / 2 {
+    return session.drag(session.shot_setup)
+  }
+
   var setup = session.setup
-  editing.drag(edit setup, handle, editing.snapped(session.setup, handle, point_of(event) + offset))
+  editing.drag(edit setup, handle, editing.snapped(session.setup, handle, point + offset))
   session.drag(setup)
 }
 
