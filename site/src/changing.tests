@@ -103,6 +103,25 @@ test "a change keeps the moment at 1,000 m, and starts a new shot past that" {
   expect_new_shot(tab)
 }
 
+test "a key or a click that changes nothing keeps the shot and its marks, playing or past 1,000 m" {
+  set_time_limit(10m)
+  tab = open_pool()
+  go_to(tab, "1")
+  tab.click("Turn back")
+  tab.press_in("Cushion C", "delete")
+  expect tab.is_visible("Pause") and turns(tab) == ["Turn at 1.000 m"]
+
+  go_to(tab, "1000")
+  tab.click("Play")
+  wait(frame)
+  tab.click("Pause")
+  wait(frame)
+  before = rolled(tab)
+  tab.click("Cushion C")
+  wait(frame)
+  expect tab.is_visible("Play") and turns(tab) == ["Turn at 1.000 m"] and rolled(tab) == before
+}
+
 test "a change during a jump keeps its end and the figures on show, and the latest change wins" {
   set_time_limit(10m)
   tab = open_page()
