@@ -157,6 +157,11 @@ fn settle(before: Playable) {
   // Only a change replaces the saved table, which may be another tab's.
   claim if before == old @in_play { Storage.set never called }
 
+  // What isn't a change leaves the shot alone too.
+  claim if before == old @in_play {
+    @strikes == old @strikes and @is_paused == old @is_paused and @timeline == old @timeline
+  }
+
   is_changed = before != @in_play
   if is_changed and @scene is none { @saved.set(@setup) }
   keep_moment_or_strike(is_changed)
