@@ -109,10 +109,11 @@ pub fn turn_back() {
   @timeline.turn_back()
 }
 
+// This strikes even if that table is in play already.
 pub fn show(choice: Scene) {
   prepare_for(choice)
   put_in_play(table_of(choice))
-  @is_paused = false
+  strike()
   drop()
 }
 
@@ -162,22 +163,22 @@ fn settle(before: Playable) {
     @strikes == old @strikes and @is_paused == old @is_paused and @timeline == old @timeline
   }
 
-  is_changed = before != @in_play
-  if is_changed and @scene is none { @saved.set(@setup) }
-  keep_moment_or_strike(is_changed)
+  if before == @in_play { return }
+  if @scene is none { @saved.set(@setup) }
+  keep_moment_or_strike()
 }
 
-fn keep_moment_or_strike(is_changed: Bool) {
+fn keep_moment_or_strike() {
   // Up to 1,000 m, a change while paused moves neither the moment nor a mark, and doesn't play.
   spec is_kept = old @is_paused and old @timeline.now <= 1_000_000_000
   claim @is_paused == is_kept and @timeline == if is_kept { old @timeline } else { Timeline() }
 
   // The play loop is told of each change, in one way or the other.
   claim @strikes == old @strikes + if is_kept { 0 } else { 1 }
-  claim @changes == old @changes + if is_kept and is_changed { 1 } else { 0 }
+  claim @changes == old @changes + if is_kept { 1 } else { 0 }
 
   if not @is_paused or @timeline.now > longest { return strike() }
-  if is_changed { @changes += 1 }
+  @changes += 1
 }
 
 pub fn go_back() {
