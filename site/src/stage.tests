@@ -90,3 +90,47 @@ test "the keyboard alone can brush a stroke" {
   wait(frame * 2)
   expect 10_800 < number_in(tab.texts(css("#lit"))[0].replace(" lit on the table", "")) < 11_200
 }
+
+fn has_focused_handle(tab: BrowserTab) -> Bool { tab.count(css(".handle:focus")) > 0 }
+
+test "the keyboard stays on a cushion when Undo takes away a post" {
+  set_time_limit(5m)
+  tab = open_page()
+  (c, e) = (place_of(tab, "Cushion C"), place_of(tab, "Cushion E"))
+  tab.press("o")
+  for _ in 0..4 { tab.press("tab") }
+  expect tab.is_focused("Cushion C")
+  tab.press("ctrl+z")
+  tab.press("up")
+  expect not tab.is_visible("Center of post 1")
+  expect place_of(tab, "Cushion C") != c and place_of(tab, "Cushion E") == e
+}
+
+test "no handle takes the keyboard from a post that's undone, and Redo still works" {
+  set_time_limit(5m)
+  tab = open_page()
+  tab.press("o")
+  expect has_focused_handle(tab)
+  tab.press("ctrl+z")
+  expect not has_focused_handle(tab)
+  tab.press("up")
+  expect tab.is_disabled("Undo")
+  tab.press("ctrl+shift+z")
+  expect tab.is_visible("Center of post 1") and not has_focused_handle(tab)
+}
+
+// The lower post is at 0.98 m, and 0.96 m is 77.43% of the way across the picture.
+test "Delete passes the keyboard on, and it stays on a post whose number Undo changes" {
+  set_time_limit(5m)
+  tab = open_page()
+  tab.click("Pool")
+  before = [1, 2, 3].map(number => place_of(tab, "Center of post {number}"))
+  tab.press_in("Center of post 1", "delete")
+  expect tab.is_focused("Center of post 1")
+  for _ in 0..2 { tab.press("tab") }
+  expect tab.is_focused("Center of post 2")
+  tab.press("ctrl+z")
+  tab.press("left")
+  after = [1, 2, 3].map(number => place_of(tab, "Center of post {number}"))
+  expect after[..2] == before[..2] and after[2].contains("77.42") and after[2].contains("60.15")
+}
