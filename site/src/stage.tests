@@ -134,3 +134,59 @@ test "Delete passes the keyboard on, and it stays on a post whose number Undo ch
   after = [1, 2, 3].map(number => place_of(tab, "Center of post {number}"))
   expect after[..2] == before[..2] and after[2].contains("77.42") and after[2].contains("60.15")
 }
+
+// Its kind and its place, which say which thing it is whatever its number, if nothing has moved.
+fn focused_handle(tab: BrowserTab) -> (Text?, Text)? {
+  if not has_focused_handle(tab) { return none }
+  (tab.attribute(css(":focus"), "class"), place_of(tab, css(":focus")))
+}
+
+test "Undo and Redo leave the keyboard on the same thing, or on no handle if that's gone" {
+  set_time_limit(10m)
+  (target, key, gone) = each(
+    ("Aim", "o", "Center of post 4"),
+    ("Aim", "k", "Edge of pocket 7"),
+    ("Center of post 1", "delete", "Center of post 1"),
+    ("Edge of pocket 2", "delete", "Edge of pocket 2"),
+  )
+  tab = open_page()
+  tab.click("Pool")
+  tab.press_in(target, key)
+  steps: List<Str> = ["ctrl+z", "ctrl+shift+z"]
+  for handle in [
+    "Edge of post 2", "Center of pocket 5", "Corner after B", "Aim", "Striking point",
+  ] {
+    tab.focus(handle)
+    chosen = focused_handle(tab)
+    for step in steps {
+      tab.press(step)
+      expect focused_handle(tab) == chosen and chosen is not none
+    }
+  }
+
+  // What was added goes with Undo, and what was deleted goes with Redo.
+  if key == "delete" { tab.press(steps[0]) }
+  tab.focus(gone)
+  for step in if key == "delete" { steps.reversed() } else { steps } {
+    tab.press(step)
+    expect not has_focused_handle(tab)
+  }
+
+  expect tab.is_visible(gone)
+}
+
+test "when Undo brings back another table, only the aim and the striking point keep the keyboard" {
+  set_time_limit(10m)
+  tab = open_page()
+  for title in ["Post", "Pool"] { tab.click(title) }
+  for (handle, stays) in [
+    ("Center of post 1", false), ("Cushion A", false), ("Corner after A", false), ("Aim", true),
+    ("Striking point", true),
+  ] {
+    tab.focus(handle)
+    for step in ["ctrl+z", "ctrl+shift+z"] {
+      tab.press(step)
+      expect tab.is_focused(handle) == stays and has_focused_handle(tab) == stays
+    }
+  }
+}
