@@ -3,6 +3,7 @@ import math { tau }
 import storage
 import extra/undo
 import ./brush
+import ./edition { Edition }
 import ./scenes { Scene }
 import ./search
 import ./setup { Playable, Setup }
@@ -20,19 +21,19 @@ pub const spreads: List<F32> = [0.01, 0.1, 1, 2, 5, 10, 20, 45, 90, 180, 360]
 // The last table of the person's own that was in play. The page opens on it.
 live saved = storage.slot("table", Scene.oval.setup())
 
-var in_play = Playable.from_saved(@saved.value) else table_of(:oval)
-pub live setup = @in_play.setup
+pub var in_play = first_edition(Playable.from_saved(@saved.value) else table_of(:oval))
+pub live setup = @in_play.table.setup
 
 // An arrow key that's held down takes some thirty steps a second, so this is about an hour of that.
-pub var history = undo.History<Playable>.new(max_steps: 100_000)
+pub var history = undo.History<Edition>.new(max_steps: 100_000)
 
 // It's none once the person has made a table of their own.
-pub live scene = Scene.all.first_where(choice => table_of(choice) == @in_play)
+pub live scene = scene_of(@in_play.table)
 
 // While something is being dragged, the shot waits, and this has the setup from before.
-var before_drag: Playable? = none
+var before_drag: Edition? = none
 pub live is_dragging = @before_drag is not none
-pub live shot_setup = (@before_drag else @in_play).setup
+pub live shot_setup = (@before_drag else @in_play).table.setup
 
 var searched_in_vain: Setup? = none
 pub live has_search_failed = @searched_in_vain == @setup
@@ -63,12 +64,18 @@ pub live spread_notch =
 
 fn table_of(choice: Scene) -> Playable { scene_tables[Int(choice)] }
 
+fn scene_of(table: Playable) -> Scene? {
+  Scene.all.first_where(choice => table_of(choice) == table)
+}
+
+fn first_edition(table: Playable) -> Edition { Edition(table, scene_of(table)) }
+
 task tour {
   run while @is_touring and not @is_paused and @scene is some(current)
   restart on @strikes
 
   await sleep(current.stay)
-  @in_play = table_of(current.next())
+  @in_play = first_edition(table_of(current.next()))
   prepare_for(current.next())
   strike()
 }
@@ -112,7 +119,7 @@ pub fn turn_back() {
 // This strikes even if that table is in play already.
 pub fn show(choice: Scene) {
   prepare_for(choice)
-  put_in_play(table_of(choice))
+  put_in_play(first_edition(table_of(choice)))
   strike()
   drop()
 }
@@ -136,10 +143,10 @@ pub fn drag(take changed: Setup) {
   proved require changed.is_playable()
   claim @is_paused == old @is_paused and @timeline == old @timeline
 
-  put_in_play(Playable(changed))
+  put_in_play(@in_play.changed_to(Playable(changed)))
 }
 
-fn put_in_play(take changed: Playable) {
+fn put_in_play(take changed: Edition) {
   stop_tour()
   if @before_drag is none { @before_drag = @in_play }
   @in_play = changed
@@ -147,23 +154,25 @@ fn put_in_play(take changed: Playable) {
 
 pub fn drop() {
   claim never uses strike except [keep_moment_or_strike]
-  claim if old @before_drag is not some(start) or start == old @in_play { Storage.set never called }
+  claim if old @before_drag is not some(start) or start.table == old @in_play.table {
+    Storage.set never called
+  }
 
   before = @before_drag.take() else return
-  if before != @in_play { @history.record(before) }
-  settle(before)
+  if before.table != @in_play.table { @history.record(before) }
+  settle(before.table)
 }
 
 fn settle(before: Playable) {
   // Only a change replaces the saved table, which may be another tab's.
-  claim if before == old @in_play { Storage.set never called }
+  claim if before == old @in_play.table { Storage.set never called }
 
   // What isn't a change leaves the shot alone too.
-  claim if before == old @in_play {
+  claim if before == old @in_play.table {
     @strikes == old @strikes and @is_paused == old @is_paused and @timeline == old @timeline
   }
 
-  if before == @in_play { return }
+  if before == @in_play.table { return }
   if @scene is none { @saved.set(@setup) }
   keep_moment_or_strike()
 }
@@ -185,7 +194,7 @@ pub fn go_back() {
   claim never uses strike except [keep_moment_or_strike]
 
   stop_tour()
-  before = copy @in_play
+  before = copy @in_play.table
   if not @is_dragging and @history.undo(edit @in_play) { settle(before) }
 }
 
@@ -193,7 +202,7 @@ pub fn go_forward() {
   claim never uses strike except [keep_moment_or_strike]
 
   stop_tour()
-  before = copy @in_play
+  before = copy @in_play.table
   if not @is_dragging and @history.redo(edit @in_play) { settle(before) }
 }
 

@@ -99,6 +99,8 @@ fn press_key(handle: Handle, event: KeyEvent) {
     to = editing.stepped(setup, handle, way * (if event.shift { nudge / 10 } else { nudge }))
     editing.drag(edit setup, handle, to)
   } else if event.key is "Delete" | "Backspace" {
+    // The keyboard goes on to the handle that takes this one's place in the order.
+    focus_on(handle)
     editing.remove(edit setup, handle)
   } else {
     return
@@ -113,8 +115,12 @@ pub fn add(kind: Kind) {
   var setup = session.setup
   handle = editing.add_anywhere(edit setup, kind) else return
   session.change(setup)
+  if play.has_gpu != false { focus_on(handle) }
+}
+
+fn focus_on(handle: Handle) {
   index = editing.handles(session.setup).find(handle) else panic("it has no handle")
-  if play.has_gpu != false { Window.focus("handle-{index}") }
+  Window.focus("handle-{index}")
 }
 
 pub view Stage() {
@@ -158,7 +164,7 @@ view Handles() {
         {play.figures.tally.at(Place(k + 1)).with_commas()}
       </span>
     }
-    for k, handle in editing.handles(session.setup) key k {
+    for k, handle in editing.handles(session.setup) key session.in_play.identity(handle) {
       at = framing.fraction_of(editing.position(session.setup, handle)) * 100
       <button
         id="handle-{k}"
