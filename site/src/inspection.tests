@@ -4,7 +4,7 @@ import shading { vec2 }
 import test_tabs { BrowserTab, css, wait }
 import ./disc { Disc }
 import ./onlooker {
-  frame, go_to, is_on_the_way, map_light, number_in, open_page, point_at, point_at_map, press_at,
+  frame, go_to, is_on_the_way, lit_count, map_light, open_page, point_at, point_at_map, press_at,
   slow_down_jumps, turns, type_distance, wait_to_arrive, watch,
 }
 import ./path { Path }
@@ -239,10 +239,6 @@ test "on the GPU, the balls turn at each mark, by playing or by a jump, until it
   expect tab.count(css(".turns button")) == 0 and seen_at(tab, "4") == fresh
 }
 
-fn lit_count(tab: BrowserTab) -> Int {
-  number_in(tab.texts(css("#lit"))[0].replace(" lit on the table", ""))
-}
-
 test "on the GPU, lit balls can be followed back to the start" {
   set_time_limit(10m)
   tab = open_page()
@@ -378,4 +374,21 @@ test "on the GPU, a change lights from the strike, but a later stroke or an idle
   tab.pointer_up()
   wait_to_arrive(tab)
   expect film(1)[0] == brushed and lit_count(tab) == count
+}
+
+test "on the GPU, drawing a paused picture again moves no ball, mark or moment, and changes no light" {
+  set_time_limit(10m)
+  tab = open_page()
+  tab.click("Circle")
+  go_to(tab, "2")
+  point_at_map(tab, 0.5625, 0)
+  tab.pointer_down()
+  tab.pointer_up()
+  go_to(tab, "5")
+  tab.click("Turn back")
+  before = seen_at(tab, "7")
+  tab.resize(1000, 650)
+  expect film(4).all(snapshot => snapshot == before) and before.lit.has(true)
+  expect turns(tab) == ["Turn at 5.000 m"] and tab.is_visible("Play")
+  expect tab.is_visible("7.000 m of 10.000 m")
 }

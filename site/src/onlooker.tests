@@ -78,6 +78,10 @@ pub fn millimeters_gathered(tab: BrowserTab) -> F64 {
   gathered(tab).replace(" mm", "").replace(",", "").to_float() else panic("it isn't a number")
 }
 
+pub fn lit_count(tab: BrowserTab) -> Int {
+  number_in(tab.texts(css("#lit"))[0].replace(" lit on the table", ""))
+}
+
 pub fn turns(tab: BrowserTab) -> List<Text> {
   List.filled_by(
     tab.count(css(".turns button")),

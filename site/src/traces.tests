@@ -1,6 +1,7 @@
-import test_tabs { BrowserTab, css, wait }
+import test_tabs { BrowserTab, TestColor, css, wait }
 import ./onlooker {
   brightness, frame, go_to, is_bare_cloth, map_light, open_page, press_at, table_color, watch,
+  light_near, point_at_map, rolled, lit_count,
 }
 
 with test_tabs
@@ -93,4 +94,67 @@ test "a change while paused leaves the changed shot's trails and map, and none o
   watch_jump(tab, "1.2")
   expect changed
     == (light_at_radius(tab, 0.3), light_at_radius(tab, 0.8), map_light(tab, 0.219, 33.6))
+}
+
+// The middle of cushion E on the circle.
+fn dab(tab: BrowserTab, rim: F64 = 0.5625) {
+  point_at_map(tab, rim, 0)
+  drawn(tab, () => tab.pointer_down())
+  tab.pointer_up()
+}
+
+fn drawn(tab: BrowserTab, step: fn()) {
+  tab.set_gpu_drawing(true)
+  step()
+  tab.set_gpu_drawing(false)
+}
+
+test "a paused shot's bright point stays in view under a dab, and is as bright again once that's cleared" {
+  set_time_limit(10m)
+  tab = open_page()
+  tab.click("Circle")
+  go_to(tab, "0")
+  watch_jump(tab, "4")
+  at_first = light_near(tab, 0.55, 0)
+  dab(tab)
+  watch(tab, 1)
+  expect 2000 < lit_count(tab) < 10_000 and 120 < light_near(tab, 0.55, 0) < at_first
+  drawn(tab, () => tab.press("c"))
+  expect light_near(tab, 0.55, 0) == at_first
+  expect tab.is_visible("Play") and rolled(tab) == "4.000 m"
+}
+
+// Pixels from all over both pictures.
+fn samples(tab: BrowserTab) -> List<TestColor> {
+  ["#table", "#map"].flat_map(id => {
+    box = tab.bounding_box(css(id))
+    List.filled_by(
+      60,
+      k => tab.color_at(
+        css(id),
+        box.width * (F64(k * 37 % 60) + 0.5) / 60,
+        box.height * (F64(k) + 0.5) / 60,
+      ),
+    )
+  })
+}
+
+test "after a resize, a paused shot looks as it does in a page that was opened at that size" {
+  set_time_limit(20m)
+  tab = open_page(1280, 800)
+  tab.click("Pebble")
+  go_to(tab, "30")
+  drawn(tab, () => {
+    tab.resize(1000, 700)
+    wait(frame * 8)
+  })
+
+  resized = samples(tab)
+  tab.close()
+
+  fresh = open_page(1000, 700)
+  fresh.click("Pebble")
+  go_to(fresh, "0")
+  watch_jump(fresh, "30")
+  expect resized == samples(fresh)
 }
