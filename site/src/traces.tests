@@ -1,7 +1,7 @@
 import test_tabs { BrowserTab, TestColor, css, wait }
 import ./onlooker {
-  brightness, frame, go_to, is_bare_cloth, map_light, open_page, press_at, table_color, watch,
-  light_near, point_at_map, rolled, lit_count,
+  brightness, frame, go_to, is_bare_cloth, map_light, open_page, press_at, type_distance,
+  table_color, watch, light_near, point_at_map, rolled, lit_count,
 }
 
 with test_tabs
@@ -157,4 +157,69 @@ test "after a resize, a paused shot looks as it does in a page that was opened a
   go_to(fresh, "0")
   watch_jump(fresh, "30")
   expect resized == samples(fresh)
+}
+
+type Upset = stroke | stroke_and_jump | resize | longer_advice | resize_in_a_drag | resize_in_a_jump
+
+// Only the end of each is drawn, so all that's then on show has been drawn again. At this width the
+// advice for Add post takes two lines, and so resizes the table.
+test "whatever wipes or colors a paused picture, it ends up as going to that moment draws it" {
+  set_time_limit(20m)
+  tab = open_circle()
+  tab.resize(830, 600)
+  go_to(tab, "0")
+  for upset in Upset.all {
+    go_to(tab, "1.5")
+    match upset {
+      :stroke | :stroke_and_jump => {
+        point_at_map(tab, 0.3, 0)
+        tab.click(css("#map"))
+        if upset == :stroke_and_jump { go_to(tab, "1.8") }
+        drawn(tab, () => tab.press("c"))
+      }
+      :resize => drawn(tab, () => tab.resize(830, 560))
+      :longer_advice => drawn(tab, () => tab.click("Add post"))
+      :resize_in_a_drag => {
+        tab.hover("Cushion C")
+        tab.pointer_down()
+        tab.resize(830, 600)
+        drawn(tab, () => tab.pointer_up())
+      }
+      :resize_in_a_jump => {
+        type_distance(tab, "1000")
+        tab.resize(830, 560)
+        tab.type("Distance in meters", "1.8")
+        drawn(tab, () => tab.press("enter"))
+      }
+    }
+
+    watch(tab, 1)
+    (seen, meters) = (samples(tab), rolled(tab).replace(" m", ""))
+    go_to(tab, "0")
+    watch_jump(tab, meters)
+    expect (upset, seen) == (upset, samples(tab))
+  }
+}
+
+// Bare cloth has a brightness of 33 there.
+test "a second stroke shows the trails of all the balls again, and a step leaves them as they are" {
+  set_time_limit(10m)
+  tab = open_circle()
+  go_to(tab, "0")
+  watch_jump(tab, "1.5")
+  plain = light_at_radius(tab, 0.95)
+  dab(tab, 0.3)
+  dimmed = light_at_radius(tab, 0.95)
+  dab(tab, 0.8)
+  expect 42 < dimmed < plain and light_at_radius(tab, 0.95) == dimmed
+
+  // A jump under a stroke leaves the unlit balls' trails all but dark.
+  go_to(tab, "0")
+  watch_jump(tab, "1.5")
+  expect light_at_radius(tab, 0.95) < dimmed - 10
+  dab(tab, 0.3)
+  expect light_at_radius(tab, 0.95) == dimmed
+
+  drawn(tab, () => tab.press("n"))
+  expect (light_at_radius(tab, 0.95) - dimmed).abs() <= 2
 }
