@@ -50,7 +50,7 @@ main > footer { grid-area: footer; display: grid; gap: 0.5rem; padding: 0 1.25re
 .toolbar { display: flex; flex-wrap: wrap; justify-content: center; gap: 0.5rem 1.5rem; }
 .toolbar .row { --gap: 0.25rem; }
 
-/* The timeline. Its row of notes keeps one height, since the trails are lost if the table is resized. */
+/* The timeline. Its row of notes keeps one height, since resizing the table wipes the trails. */
 .timeline { display: grid; grid-template: auto 1rem / auto minmax(0, 1fr) auto auto; align-items: center; gap: 0 0.25rem; padding-top: 3px; }
 .track { position: relative; display: grid; }
 .track input { width: 100%; margin: 0; }

@@ -29,9 +29,11 @@ fn blank(width: g.Extent, height: g.Extent, format: g.Format) -> g.Texture {
   g.create_texture_by_drawing(width, height, transparent, (edit _pass) => {}, format, sampler)
 }
 
-// A film that has to change its size starts afresh.
-pub fn Film.fit(edit self, width: g.Extent, height: g.Extent) {
-  if (@picture.width, @picture.height) != (width, height) { self = Film(width, height) }
+// Returns whether it had to change its size, and so start afresh.
+pub fn Film.fit(edit self, width: g.Extent, height: g.Extent) -> Bool {
+  is_resized = (@picture.width, @picture.height) != (width, height)
+  if is_resized { self = Film(width, height) }
+  is_resized
 }
 
 pub fn Film.wipe(edit self) {

@@ -11,6 +11,8 @@ pub data Palette { lit: F32, unlit: F32 }
 
 pub const plain = Palette { lit: 1, unlit: 1 }
 
+pub fn Palette.is_plain(self) -> Bool { self == plain }
+
 // The fewer balls are lit, the brighter each is, so that even a handful can be seen. The count
 // comes a moment late, so they brighten a little at each frame, and don't flash.
 pub fn Palette.brushed(self, lit_count: Int) -> Palette {

@@ -74,7 +74,7 @@ task play {
 
     world.fit(canvas, map)
     is_new_stroke = replace(edit strokes, brush.strokes_begun) != brush.strokes_begun
-    world.brush(brush.stroke, is_new_stroke, @figures.lit)
+    world.brush(brush.stroke, is_new_stroke, @figures.lit, session.is_held)
     if replace(edit changes, session.changes) != session.changes {
       world.change_table(session.shot_setup)
     }
@@ -88,6 +88,11 @@ task play {
       if not session.is_paused { session.play_on(to_ticks(seconds * session.pace)) }
       world.advance(session.timeline, session.trail_length)
       session.note_arrival()
+      if session.is_held {
+        world.mend_traces(session.timeline, session.trail_length)
+      } else {
+        world.leave_traces()
+      }
     }
 
     world.draw_table(canvas)

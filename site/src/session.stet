@@ -46,6 +46,9 @@ pub var changes = 0
 pub var is_paused = false
 pub var timeline = Timeline()
 
+// Whether the shot is paused at a moment that a jump can go to.
+pub live is_held = @is_paused and @timeline.now <= longest
+
 // The page goes from table to table by itself, until the person takes a hand.
 pub var is_touring = @scene is not none
 

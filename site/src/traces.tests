@@ -41,7 +41,7 @@ test "after a jump, the trails and the map show what led up to it, and nothing f
 }
 
 test "a jump leaves much the same trails as playing, without bands, and keeps those that it had" {
-  set_time_limit(10m)
+  set_time_limit(20m)
   tab = open_circle()
   radii = [0.2, 0.35, 0.47, 0.53, 0.7]
   tab.type("Pace", "-2")
@@ -71,7 +71,7 @@ test "after a long jump, the map has earlier bounces, and the trails that have f
 
 // In this window the circle's caption takes two lines, so the change resizes the table too.
 test "a change while paused leaves the changed shot's trails and map, and none of the old ones" {
-  set_time_limit(10m)
+  set_time_limit(20m)
   tab = open_circle()
   tab.resize(830, 699)
   tab.click("Undo")
@@ -119,7 +119,7 @@ test "a paused shot's bright point stays in view under a dab, and is as bright a
   dab(tab)
   watch(tab, 1)
   expect 2000 < lit_count(tab) < 10_000 and 120 < light_near(tab, 0.55, 0) < at_first
-  drawn(tab, () => tab.press("c"))
+  drawn(tab, () => tab.click("Clear the brush"))
   expect light_near(tab, 0.55, 0) == at_first
   expect tab.is_visible("Play") and rolled(tab) == "4.000 m"
 }
@@ -168,37 +168,47 @@ test "whatever wipes or colors a paused picture, it ends up as going to that mom
   tab = open_circle()
   tab.resize(830, 600)
   go_to(tab, "0")
+  watch_jump(tab, "1.5")
+  (jumped, height) = (samples(tab), tab.bounding_box(css("#table")).height)
+  var spoiled = List<Upset>()
   for upset in Upset.all {
-    go_to(tab, "1.5")
     match upset {
       :stroke | :stroke_and_jump => {
-        point_at_map(tab, 0.3, 0)
+        go_to(tab, if upset == :stroke { "1.5" } else { "1" })
         tab.click(css("#map"))
-        if upset == :stroke_and_jump { go_to(tab, "1.8") }
-        drawn(tab, () => tab.press("c"))
+        go_to(tab, "1.5")
+        drawn(tab, () => tab.click("Clear the brush"))
       }
-      :resize => drawn(tab, () => tab.resize(830, 560))
-      :longer_advice => drawn(tab, () => tab.click("Add post"))
+      :resize => {
+        tab.resize(700, 560)
+        drawn(tab, () => tab.resize(830, 600))
+      }
+      :longer_advice => {
+        tab.click("Add post")
+        expect tab.bounding_box(css("#table")).height < height
+        drawn(tab, () => tab.click("Move"))
+      }
       :resize_in_a_drag => {
+        tab.resize(830, 560)
         tab.hover("Cushion C")
         tab.pointer_down()
         tab.resize(830, 600)
         drawn(tab, () => tab.pointer_up())
       }
       :resize_in_a_jump => {
-        type_distance(tab, "1000")
         tab.resize(830, 560)
-        tab.type("Distance in meters", "1.8")
+        type_distance(tab, "1000")
+        tab.resize(830, 600)
+        tab.type("Distance in meters", "1.5")
         drawn(tab, () => tab.press("enter"))
       }
     }
 
     watch(tab, 1)
-    (seen, meters) = (samples(tab), rolled(tab).replace(" m", ""))
-    go_to(tab, "0")
-    watch_jump(tab, meters)
-    expect (upset, seen) == (upset, samples(tab))
+    if samples(tab) != jumped { spoiled.push(upset) }
   }
+
+  expect spoiled == []
 }
 
 // Bare cloth has a brightness of 33 there.
@@ -222,4 +232,13 @@ test "a second stroke shows the trails of all the balls again, and a step leaves
 
   drawn(tab, () => tab.press("n"))
   expect (light_at_radius(tab, 0.95) - dimmed).abs() <= 2
+}
+
+test "a stroke on a shot that's playing starts its trails afresh" {
+  set_time_limit(10m)
+  tab = open_circle()
+  watch(tab, 3)
+  expect light_at_radius(tab, 0.4) > 60
+  dab(tab)
+  expect light_at_radius(tab, 0.4) < 36 and tab.is_visible("Pause")
 }

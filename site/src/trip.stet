@@ -6,7 +6,7 @@ import ./patch { Patch }
 import ./setup { Setup }
 import ./shot { Shot }
 import ./timeline { Timeline }
-import ./timetable { Tick, ticks_per_meter, to_ticks }
+import ./timetable { Tick, last_tick, ticks_per_meter, to_ticks }
 
 // This is as long as a slow frame at the top pace, so a ball is no likelier to be late in a jump.
 const longest_step = 4 * ticks_per_meter
@@ -50,6 +50,18 @@ pub fn Trip.on_changed(setup: Setup, timeline: Timeline, brushed_at: Tick) -> Tr
     turns: timeline.turns,
     lights_from: brushed_at,
     has_new_balls: true,
+    no_patch: Patch([]),
+  }
+}
+
+// A trip from the strike that's only made for its traces. The same balls are lit all the way.
+pub fn Trip.retracing(shot: Shot, timeline: Timeline) -> Trip {
+  claim result.shot.leads_to(timeline)
+
+  Trip {
+    shot: shot.struck_again(),
+    turns: timeline.turns,
+    lights_from: last_tick,
     no_patch: Patch([]),
   }
 }

@@ -31,10 +31,36 @@ const short_hop = ticks_per_meter / 20
 // A jump that's under way. Nothing of it is shown until it arrives.
 data Jump { trip: Trip, traces: Traces }
 
+// Takes a frame's share of the steps, and returns whether it has arrived.
+fn Jump.go_on(
+  edit self,
+  timeline: Timeline,
+  patch: Patch,
+  colors: Palette,
+  trail_length: F32,
+) -> Bool {
+  require @trip.shot.leads_to(timeline)
+  claim if result { @trip.shot.is_at(timeline) }
+
+  for _ in 0..steps_per_frame {
+    if @trip.step(timeline, patch, trail_length) {
+      @traces.add_trails(@trip.shot, colors, trail_length, in_jump: true)
+    } else {
+      @traces.wipe_trails()
+    }
+
+    @traces.add_bounces(@trip.shot)
+    if @trip.shot.is_at(timeline) { return true }
+  }
+
+  false
+}
+
 // A table that's to replace the one on show, when a jump from its strike arrives.
 data Change { table: Playable, brushed_at: Tick = 0 }
 
 // `shot` was struck from `setup`. While there's a preview, it's drawn in place of the shot.
+// `retrace` is a jump to the moment on show, of which only the traces will be kept.
 pub type World {
   pub readonly setup: Setup,
   pub readonly shot: Shot,
@@ -45,6 +71,7 @@ pub type World {
   palette: Palette = palette.plain,
   preview: Preview? = none,
   jump: Jump? = none,
+  retrace: Jump? = none,
   change: Change? = none,
 }
 
@@ -62,10 +89,12 @@ pub fn World.new(setup: Setup) -> World {
 }
 
 pub fn World.fit(edit self, table: HTMLCanvasElement, map: HTMLCanvasElement) {
+  claim identical(@shot, old @shot)
+
   g.resize_to_display(table, most_pixels: 2_500_000)
   g.resize_to_display(map)
-  @traces.fit(table, map)
-  if edit @jump is some(jump) { jump.traces.fit(table, map) }
+  if @traces.fit(table, map) { @retrace = none }
+  if edit @jump is some(jump) { _ = jump.traces.fit(table, map) }
 }
 
 // Plays on to the timeline's moment. That's one step, and another for each mark on the way.
@@ -105,6 +134,7 @@ pub fn World.catch_up(edit self, timeline: Timeline, trail_length: F32) -> Bool 
   if @change is none and @preview is not none { @show_shot() }
   if goes_on and timeline.now - @shot.now <= short_hop { return true }
 
+  @retrace = none
   var jump = match take under_way {
     some(earlier) if earlier.trip.will_do_for(timeline, trail_length) => earlier
     else => Jump {
@@ -116,28 +146,45 @@ pub fn World.catch_up(edit self, timeline: Timeline, trail_length: F32) -> Bool 
     }
   }
 
-  for _ in 0..steps_per_frame {
-    if jump.trip.step(timeline, @patch, trail_length) {
-      jump.traces.add_trails(jump.trip.shot, @palette, trail_length, in_jump: true)
-    } else {
-      jump.traces.wipe_trails()
-    }
-
-    jump.traces.add_bounces(jump.trip.shot)
-    if jump.trip.shot.is_at(timeline) {
-      Jump { trip, traces } = take jump
-      (@shot, @traces) = (trip.arrive(@patch), traces)
-      if @change.take() is some(change) {
-        @setup = change.table.setup
-        @show_shot()
-      }
-
-      return true
-    }
+  if not jump.go_on(timeline, @patch, @palette, trail_length) {
+    @jump = jump
+    return false
   }
 
-  @jump = jump
-  false
+  Jump { trip, traces } = take jump
+  (@shot, @traces) = (trip.arrive(@patch), traces)
+  if @change.take() is some(change) {
+    @setup = change.table.setup
+    @show_shot()
+  }
+
+  true
+}
+
+// Does a frame's share of drawing a paused shot's traces again, if they have a flaw.
+pub fn World.mend_traces(edit self, timeline: Timeline, trail_length: F32) {
+  // The shot on show keeps its moment and its turns, and each ball its place and its light.
+  claim identical(@shot, old @shot)
+
+  flaw = @traces.flaw else return
+  var jump = match @retrace.take() {
+    some(earlier) if earlier.trip.will_do_for(timeline, trail_length) => earlier
+    else => Jump { trip: Trip.retracing(@shot, timeline), traces: @traces.blank_like() }
+  }
+
+  // In a new stroke's colors, the trails of all but the lit balls would go out of sight.
+  colors = if flaw == :old_stroke { palette.plain } else { @palette }
+  if jump.go_on(timeline, @patch, colors, trail_length) {
+    @traces = take jump.traces
+  } else {
+    @retrace = jump
+  }
+}
+
+// A shot that's playing draws new traces as it goes, and one past 1,000 m can't be jumped to.
+pub fn World.leave_traces(edit self) {
+  @retrace = none
+  @traces.accept_flaw()
 }
 
 pub fn World.show_preview(edit self, setup: Setup) {
@@ -151,16 +198,17 @@ fn World.show_shot(edit self) {
   (@preview, @furniture, @track) = (none, Furniture(@setup), Track(Path.of(@setup)))
 }
 
-// Lights the balls that have bounced under the stroke. A new stroke starts afresh.
-pub fn World.brush(edit self, stroke: [Vec2], is_new: Bool, lit_count: Int) {
+// Lights the balls that have bounced under the stroke. A new stroke starts afresh, and so
+// do the trails, unless the shot is held at a moment.
+pub fn World.brush(edit self, stroke: [Vec2], is_new: Bool, lit_count: Int, is_held: Bool) {
   if is_new or stroke.size < @patch.stroke.size {
     @shot.put_out_lights()
-    @traces.wipe_trails()
+    if is_held { @traces.outlast_stroke(stroke.is_empty()) } else { @traces.wipe_trails() }
     @palette = palette.plain
   }
 
   // A stroke is made at the moment on show, so a jump has to set out again from there.
-  if is_new or stroke != @patch.stroke { (@patch, @jump) = (Patch(stroke), none) }
+  if is_new or stroke != @patch.stroke { (@patch, @jump, @retrace) = (Patch(stroke), none, none) }
   if is_new and edit @change is some(change) { change.brushed_at = @shot.now }
   if stroke.is_empty() { return }
 
@@ -202,10 +250,10 @@ fn World.gather_light(self, edit frame: g.Frame, view: Framing) -> g.Texture {
     )
   }
 
-  trails = @traces.trails.picture
+  (trails, strength) = (@traces.trails.picture, @traces.trail_strength(@palette))
   frame.render_to_texture(width, height, transparent, sampler: with_mipmaps, (edit pass) => {
     pass.camera = view.camera
-    pass.fill(pixel => film.light_at(trails, pixel))
+    pass.fill(pixel => film.light_at(trails, pixel) * strength)
     swarm.draw_balls(edit pass, @shot, @palette, view)
     swarm.draw_beads(edit pass, @shot, @palette.for_beads(), view)
   })
