@@ -1,9 +1,10 @@
 // The picture of the table, with the handles that lie over it and the tools that act on it.
 import browser
-import shading { Vec2, vec2 }
+import shading { Vec2 }
 import ./editing { Handle, Kind }
 import ./framing { Framing }
 import ./keys
+import ./labels
 import ./outline
 import ./play
 import ./session
@@ -156,10 +157,9 @@ view Handles() {
         "+"
       </span>
     }
-    for k, pocket in session.setup.pockets key k {
+    for k in 0..session.setup.pockets.size {
       if not play.are_pockets_counted { continue }
-      beside = pocket.center - direction_from_middle(pocket.center) * (pocket.radius + 0.1)
-      at = framing.fraction_of(beside) * 100
+      at = framing.fraction_of(labels.place_of_count(session.setup.pockets, k)) * 100
       <span class="held" style.left="{at.x}%" style.top="{at.y}%">
         {play.figures.tally.at(Place(k + 1)).with_commas()}
       </span>
@@ -181,12 +181,6 @@ view Handles() {
       </button>
     }
   </div>
-}
-
-// A pocket's count is written on the side where there's cloth. It goes below one that's near the
-// middle.
-fn direction_from_middle(point: Vec2) -> Vec2 {
-  if point.length() < 0.3 { vec2(0, -1) } else { point / point.length() }
 }
 
 // A post or a pocket can be picked up anywhere.
