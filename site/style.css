@@ -30,7 +30,8 @@ canvas { position: absolute; inset: 0; width: 100%; height: 100%; }
 .handles { position: absolute; inset: 0; margin: auto; width: min(100cqw, 100cqh * 3.5 / 2.56); height: min(100cqh, 100cqw * 2.56 / 3.5); pointer-events: none; }
 .handle, .focus, .held { position: absolute; translate: -50% -50%; }
 .focus { color: #fff9; font: 300 18px/1 sans-serif; }
-.held { font-size: clamp(9px, 1.4cqw, 13px); font-variant-numeric: tabular-nums; text-shadow: 0 0 4px #000, 0 0 2px #000; }
+.held { z-index: 1; padding: 1px 2px; border-radius: 3px; background: #090a11d9; font-size: clamp(9px, 1.4cqw, 13px); line-height: 1.1; font-variant-numeric: tabular-nums; }
+.held.inside { font-size: clamp(9px, min(1.4cqw, 1.9cqh), 13px); }
 .handle { --size: 12px; display: grid; place-items: center; box-sizing: border-box; width: var(--size); height: var(--size); min-height: 0; padding: 0; border: 1px solid var(--brass); border-radius: 50%; background: #1a120c; color: var(--brass); font: 600 10px/1 system-ui, sans-serif; cursor: grab; pointer-events: auto; transition: scale 0.12s; }
 .handle::after { content: ""; position: absolute; inset: -8px; border-radius: 50%; }
 .handle:hover, .handle:focus-visible { scale: 1.25; }

@@ -157,10 +157,11 @@ view Handles() {
         "+"
       </span>
     }
-    for k in 0..session.setup.pockets.size {
+    for k, pocket in session.setup.pockets key k {
       if not play.are_pockets_counted { continue }
-      at = framing.fraction_of(labels.place_of_count(session.setup.pockets, k)) * 100
-      <span class="held" style.left="{at.x}%" style.top="{at.y}%">
+      place = labels.place_of_count(session.setup.pockets, k)
+      at = framing.fraction_of(place) * 100
+      <span class="held" class.inside={place == pocket.center} style.left="{at.x}%" style.top="{at.y}%">
         {play.figures.tally.at(Place(k + 1)).with_commas()}
       </span>
     }
