@@ -14,7 +14,7 @@ import ./timeline_bar
 
 with Inspector = Nobody {}
 
-// Nothing is saved but at the end of a drag or a change, or by Undo or Redo.
+// Everything that's saved goes through the function that only saves a change.
 claim never uses Storage.set except [session.settle]
 
 view Page() {
@@ -104,8 +104,10 @@ view Help() {
       "Up it is the angle, where 0° is straight back out. "
       "An orderly table draws curves there, and a chaotic one fills it with dust."
     </p>
+    <p>"Rounding builds up as the balls roll. It spoils the oval's meetings after about 15 m."</p>
     <p>
-      "Try turning the balls back. In the circle or the triangle they all come home, from up to a hundred meters. "
+      "Try turning the balls back. From a hundred meters, they come home to within a millimeter or two in the triangle. "
+      "How nearly they do in the circle depends on where they're struck from: it may be a few millimeters, or several centimeters from near the rim. "
       "On a chaotic table, errors of a thousandth of a millimeter grow at every bounce, and soon they can't."
     </p>
     <p>

@@ -349,6 +349,8 @@ test "the keyboard's shortcuts work, and the help lists them" {
   tab.click("Help")
   expect tab.has_text(role(:dialog), "Turn back")
   expect tab.has_text(role(:dialog), "while the shot is paused, and it stays at that moment")
+  expect tab.has_text(role(:dialog), "spoils the oval's meetings after about 15 m")
+  expect tab.has_text(role(:dialog), "in the circle depends on where they're struck from")
   tab.click("Close")
   expect not tab.is_visible(role(:dialog))
 }
