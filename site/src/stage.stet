@@ -161,7 +161,12 @@ view Handles() {
       if not play.are_pockets_counted { continue }
       place = labels.place_of_count(session.setup.pockets, k)
       at = framing.fraction_of(place) * 100
-      <span class="held" class.inside={place == pocket.center} style.left="{at.x}%" style.top="{at.y}%">
+      <span
+        class="held"
+        class.inside={place == pocket.center}
+        style.left="{at.x}%"
+        style.top="{at.y}%"
+      >
         {play.figures.tally.at(Place(k + 1)).with_commas()}
       </span>
     }

@@ -198,8 +198,8 @@ fn World.show_shot(edit self) {
   (@preview, @furniture, @track) = (none, Furniture(@setup), Track(Path.of(@setup)))
 }
 
-// Lights the balls that have bounced under the stroke. A new stroke starts afresh, and so
-// do the trails, unless the shot is held at a moment.
+// Lights the balls that have bounced under the stroke. A new stroke starts the lights afresh, and
+// the trails too unless the shot is held at a moment.
 pub fn World.brush(edit self, stroke: [Vec2], is_new: Bool, lit_count: Int, is_held: Bool) {
   if is_new or stroke.size < @patch.stroke.size {
     @shot.put_out_lights()
