@@ -288,6 +288,19 @@ test "the white ball rolls along its path, which is labeled and turns gold when 
   expect map_light(tab, 0.3715, 0) > 240
 }
 
+test "the white ball's label says whether it bounces before it's pocketed" {
+  set_time_limit(5m)
+  tab = open_page()
+  tab.click("Circle")
+  tab.click("Pause")
+  press_at(tab, 0, 0)
+  tab.click("Cut pocket")
+  press_at(tab, -0.22, 0.56)
+  expect tab.texts(css("#verdict")) == ["Pocketed after 1 bounce"]
+  press_at(tab, 0.25, -0.65)
+  expect tab.texts(css("#verdict")) == ["Straight into a pocket"]
+}
+
 test "the search finds one repeating path after another, and a nudge spoils it" {
   set_time_limit(5m)
   tab = open_page()
@@ -334,6 +347,19 @@ test "the tour goes from table to table, until the person takes a hand" {
   tab.click("Tour")
   wait(17s)
   expect tab.has_text(css(".caption"), "kaleidoscope")
+}
+
+test "the tour waits while the shot is paused, and then gives the table its whole stay" {
+  tab = open_tab("/")
+  tab.click("Pause")
+  wait(30s)
+  expect tab.attribute("Oval", "aria-pressed") == "true"
+  expect tab.attribute("Tour", "aria-pressed") == "true"
+  tab.click("Play")
+  wait(13s)
+  expect tab.attribute("Oval", "aria-pressed") == "true"
+  wait(2s)
+  expect tab.attribute("Circle", "aria-pressed") == "true"
 }
 
 test "the keyboard's shortcuts work, and the help lists them" {

@@ -122,6 +122,23 @@ test "a key or a click that changes nothing keeps the shot and its marks, playin
   expect tab.is_visible("Play") and turns(tab) == ["Turn at 1.000 m"] and rolled(tab) == before
 }
 
+test "Find another is no change when it finds the very same path" {
+  set_time_limit(10m)
+  tab = open_page()
+  tab.click("Triangle")
+  tab.press("k")
+  tab.click("Find a repeat")
+  expect tab.texts(css("#verdict")) == ["Repeating after 6 bounces"]
+  go_to(tab, "2")
+  tab.click("Turn back")
+  tab.click("Find another")
+  expect tab.texts(css("#verdict")) == ["Repeating after 6 bounces"]
+  expect tab.is_visible("Pause") and turns(tab) == ["Turn at 2.000 m"]
+  tab.click("Undo")
+  expect tab.texts(css("#verdict")) == ["Pocketed after 5 bounces"]
+  expect tab.is_visible("Center of pocket 1")
+}
+
 test "a change during a jump keeps its end and the figures on show, and the latest change wins" {
   set_time_limit(10m)
   tab = open_page()

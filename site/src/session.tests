@@ -31,6 +31,19 @@ test "Undo brings back a table after hundreds of small changes to another" {
   expect rim(tab) == "ABC1"
 }
 
+test "choosing a table clears the brush and sets the sliders, and Undo brings back only the fan" {
+  set_time_limit(5m)
+  tab = open_page()
+  tab.click(css("#map"))
+  expect tab.is_visible("Clear the brush")
+  tab.click("Weave")
+  expect not tab.is_visible("Clear the brush")
+  expect tab.texts(css(".reading")) == ["10°", "8.0 m/s", "22.6 m"]
+  tab.click("Undo")
+  expect tab.attribute("Oval", "aria-pressed") == "true"
+  expect tab.texts(css(".reading")) == ["360°", "8.0 m/s", "22.6 m"]
+}
+
 fn is_own(tab: BrowserTab) -> Bool { tab.has_text(css(".caption"), "A table of your own") }
 
 fn summary(tab: BrowserTab) -> Text {

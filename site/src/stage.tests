@@ -39,6 +39,27 @@ test "any other change to the table ends a drag" {
   }
 }
 
+test "Undo does nothing during a drag, and the whole drag is then one step" {
+  set_time_limit(5m)
+  tab = open_page()
+  unbent = place_of(tab, "Cushion C")
+  tab.press("o")
+  point_at(tab, 0, -1.08)
+  tab.pointer_down()
+  point_at(tab, 0, -0.8)
+  halfway = place_of(tab, "Cushion C")
+  tab.press("ctrl+z")
+  expect place_of(tab, "Cushion C") == halfway and tab.is_visible("Center of post 1")
+
+  point_at(tab, 0, -0.7)
+  tab.pointer_up()
+  expect halfway != unbent and place_of(tab, "Cushion C") != halfway
+  tab.click("Undo")
+  expect place_of(tab, "Cushion C") == unbent and tab.is_visible("Center of post 1")
+  tab.click("Undo")
+  expect not tab.is_visible("Center of post 1") and tab.is_disabled("Undo")
+}
+
 test "the aim's arrow can still be reached when it points off the top of the table" {
   set_time_limit(5m)
   tab = open_page()
@@ -54,6 +75,15 @@ test "the keyboard alone can stand a post" {
   tab = open_page()
   tab.press("o")
   expect tab.count(css(".center")) == 1 and tab.is_focused("Center of post 1")
+}
+
+test "asking for a thirteenth post does nothing, and isn't a step for Undo" {
+  set_time_limit(5m)
+  tab = open_page()
+  for _ in 0..13 { tab.press("o") }
+  expect tab.count(css(".center")) == 12 and tab.is_focused("Center of post 12")
+  tab.press("ctrl+z")
+  expect tab.count(css(".center")) == 11
 }
 
 test "the keyboard alone can cut a pocket, and it takes the whole shot at the other focus" {

@@ -25,6 +25,27 @@ test "on Oval, the balls can be caught at each focus" {
   expect light_near(tab, -1.041, 0) > 245 and light_near(tab, 1.041, 0) < 130
 }
 
+test "on Oval, rounding has hardly touched the meeting at 12 m, and has spoiled the one at 24 m" {
+  set_time_limit(10m)
+  tab = open_page()
+  go_to(tab, "12")
+  expect millimeters_gathered(tab) < 2
+  go_to(tab, "24")
+  expect millimeters_gathered(tab) > 500
+}
+
+test "on Lens, the balls are spread across the table, and then back at the focus" {
+  set_time_limit(10m)
+  tab = open_page()
+  tab.click("Lens")
+  go_to(tab, "1.56")
+  expect millimeters_gathered(tab).is_near(1560, 0.2)
+  for meters in ["3.12", "6.24"] {
+    go_to(tab, meters)
+    expect millimeters_gathered(tab) <= 0.1
+  }
+}
+
 test "on Pool, the figures are those of the moment that's typed, going on or back" {
   set_time_limit(10m)
   tab = open_pool()
