@@ -4,6 +4,7 @@ import gpu
 import ./brush
 import ./gathering { Reach }
 import ./inspection { Inspector, Snapshot }
+import ./pictures
 import ./session
 import ./setup { Setup }
 import ./shot { Member }
@@ -95,8 +96,8 @@ task play {
       }
     }
 
-    world.draw_table(canvas)
-    world.draw_map(map)
+    pictures.draw_table(world, canvas)
+    pictures.draw_map(world, map)
 
     // The figures of a moment that's been gone to or paused at don't wait their turn.
     are_figures_due = (session.is_paused or was_on_the_way)

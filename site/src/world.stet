@@ -1,26 +1,16 @@
-// All that's kept on the GPU, and the order in which it's drawn.
+// All that's kept on the GPU, and how it's moved on. pictures.stet draws it.
 import browser
 import graphics as g
-import shading { Vec2, black, transparent }
-import ./film
-import ./framing { Framing }
-import ./furniture { Furniture }
-import ./light
+import shading { Vec2 }
 import ./palette { Palette }
 import ./patch { Patch }
-import ./path { Path }
-import ./plot
-import ./preview { Preview }
+import ./scenery { Scenery }
 import ./setup { Playable, Setup }
 import ./shot { Shot }
-import ./swarm
 import ./timeline { Timeline }
 import ./timetable { Tick, ticks_per_meter }
 import ./traces { Traces }
 import ./trip { Trip }
-import ./white_ball { Track }
-
-const with_mipmaps = g.Sampler { repeats: false, srgb: false }
 
 // A jump takes this many steps in a frame, so that the page keeps answering.
 const steps_per_frame = 8
@@ -59,17 +49,15 @@ fn Jump.go_on(
 // A table that's to replace the one on show, when a jump from its strike arrives.
 data Change { table: Playable, brushed_at: Tick = 0 }
 
-// `shot` was struck from `setup`. While there's a preview, it's drawn in place of the shot.
+// `shot` was struck from `setup`.
 // `retrace` is a jump to the moment on show, of which only the traces will be kept.
 pub type World {
   pub readonly setup: Setup,
   pub readonly shot: Shot,
-  traces: Traces,
-  furniture: Furniture,
-  track: Track,
-  patch: Patch,
-  palette: Palette = palette.plain,
-  preview: Preview? = none,
+  pub readonly traces: Traces,
+  pub readonly scenery: Scenery,
+  pub readonly patch: Patch,
+  pub readonly palette: Palette = palette.plain,
   jump: Jump? = none,
   retrace: Jump? = none,
   change: Change? = none,
@@ -82,8 +70,7 @@ pub fn World.new(setup: Setup) -> World {
     setup,
     shot: Shot.strike(setup),
     traces: Traces(),
-    furniture: Furniture(setup),
-    track: Track(Path.of(setup)),
+    scenery: Scenery(setup),
     patch: Patch([]),
   }
 }
@@ -115,7 +102,7 @@ pub fn World.advance(edit self, timeline: Timeline, trail_length: F32) {
 pub fn World.change_table(edit self, setup: Setup) {
   proved require setup.is_playable()
 
-  if @change is not none or @preview is not none { @show_preview(setup) }
+  if @change is not none or @scenery.preview is not none { @show_preview(setup) }
   (@change, @jump) = (Change { table: Playable(setup) }, none)
 }
 
@@ -131,7 +118,7 @@ pub fn World.catch_up(edit self, timeline: Timeline, trail_length: F32) -> Bool 
 
   under_way = @jump.take()
   goes_on = @change is none and @shot.leads_to(timeline)
-  if @change is none and @preview is not none { @show_shot() }
+  if @change is none and @scenery.preview is not none { @scenery = Scenery(@setup) }
   if goes_on and timeline.now - @shot.now <= short_hop { return true }
 
   @retrace = none
@@ -155,7 +142,7 @@ pub fn World.catch_up(edit self, timeline: Timeline, trail_length: F32) -> Bool 
   (@shot, @traces) = (trip.arrive(@patch), traces)
   if @change.take() is some(change) {
     @setup = change.table.setup
-    @show_shot()
+    @scenery = Scenery(@setup)
   }
 
   true
@@ -190,12 +177,7 @@ pub fn World.leave_traces(edit self) {
 pub fn World.show_preview(edit self, setup: Setup) {
   proved require setup.is_playable()
 
-  if @preview?.setup == setup { return }
-  (@preview, @furniture, @track) = (Preview(setup), Furniture(setup), Track(Path.of(setup)))
-}
-
-fn World.show_shot(edit self) {
-  (@preview, @furniture, @track) = (none, Furniture(@setup), Track(Path.of(@setup)))
+  if @scenery.preview?.setup != setup { @scenery = Scenery.with_preview(setup) }
 }
 
 // Lights the balls that have bounced under the stroke. A new stroke starts the lights afresh, and
@@ -214,80 +196,4 @@ pub fn World.brush(edit self, stroke: [Vec2], is_new: Bool, lit_count: Int, is_h
 
   @shot.light_up(@patch)
   @palette = @palette.brushed(lit_count)
-}
-
-pub fn World.draw_table(self, canvas: HTMLCanvasElement) {
-  var frame = g.Frame.new(canvas)
-  view = Framing(F64(frame.width), F64(frame.height))
-  balls = @gather_light(edit frame, view)
-  glow = light.glow_of(edit frame, balls)
-  furniture = @furniture
-  frame.render_to_screen(black, (edit pass) => {
-    pass.camera = view.camera
-    pass.fill(pixel => furniture.color_at(pixel.position_2d(), view.pixel))
-    furniture.draw_discs(edit pass, view)
-    pass.fill_with_alpha(
-      :add,
-      pixel => light.develop((balls.sample(pixel.uv) + glow.sample(pixel.uv)).rgb()).opaque(),
-    )
-    @track.draw_path(edit pass, view)
-    if @preview is none { white_ball.draw_ball(edit pass, @shot) }
-  })
-}
-
-fn World.gather_light(self, edit frame: g.Frame, view: Framing) -> g.Texture {
-  (width, height) = (frame.width, frame.height)
-  if @preview is some(preview) {
-    return frame.render_to_texture(
-      width,
-      height,
-      transparent,
-      sampler: with_mipmaps,
-      (edit pass) => {
-        pass.camera = view.camera
-        preview.draw_rays(edit pass, view)
-      },
-    )
-  }
-
-  (trails, strength) = (@traces.trails.picture, @traces.trail_strength(@palette))
-  frame.render_to_texture(width, height, transparent, sampler: with_mipmaps, (edit pass) => {
-    pass.camera = view.camera
-    pass.fill(pixel => film.light_at(trails, pixel) * strength)
-    swarm.draw_balls(edit pass, @shot, @palette, view)
-    swarm.draw_beads(edit pass, @shot, @palette.for_beads(), view)
-  })
-}
-
-pub fn World.draw_map(self, canvas: HTMLCanvasElement) {
-  var frame = g.Frame.new(canvas)
-  pixel_size = 1 / F32(frame.height)
-  bounces = @gather_bounces(edit frame, pixel_size)
-  (course, patch) = (@preview?.course else @shot.course, @patch)
-  frame.render_to_screen(black, (edit pass) => {
-    pass.camera = plot.camera
-    pass.fill(
-      pixel => plot.paper_at(course, pixel.uv, pixel_size)
-        + patch.color_at(pixel.uv, pixel_size)
-        + light.develop(bounces.sample(pixel.uv).rgb())
-    )
-    @track.draw_marks(edit pass)
-  })
-}
-
-fn World.gather_bounces(self, edit frame: g.Frame, pixel_size: F32) -> g.Texture {
-  if @preview is some(preview) {
-    return frame.render_to_texture(frame.width, frame.height, transparent, (edit pass) => {
-      pass.camera = plot.camera
-      preview.draw_bounces(edit pass)
-    })
-  }
-
-  dimming: F32 = if @patch.is_empty() { 1 } else { 0.45 }
-  earlier = @traces.bounces.picture
-  frame.render_to_texture(frame.width, frame.height, transparent, (edit pass) => {
-    pass.camera = plot.camera
-    pass.fill(pixel => film.light_at(earlier, pixel) * dimming)
-    plot.draw_latest_bounces(edit pass, @shot, @palette, pixel_size)
-  })
 }
