@@ -6,7 +6,7 @@ import ./patch { Patch }
 import ./setup { Setup }
 import ./shot { Shot }
 import ./timeline { Timeline }
-import ./timetable { Tick, last_tick, ticks_per_meter, to_ticks }
+import ./timetable { Tick, ticks_per_meter, to_ticks }
 
 // This is as long as a slow frame at the top pace, so a ball is no likelier to be late in a jump.
 const longest_step = 4 * ticks_per_meter
@@ -17,13 +17,20 @@ const longest_step_with_trail = ticks_per_meter / 2
 // Even the trail of a thin fan has faded away after this many of its lengths.
 const lengths_that_show = 7
 
-// The brush only lights balls after `lights_from`, since the shot has already been that far. New
-// balls have yet to be brushed there. No trail was left until `dark_until`.
+// Which balls the brush lights on the way.
+type Lighting =
+  // None, so the same ones are lit all the way.
+  | unchanged
+  // Those that bounce under it after this moment. The shot has already been that far.
+  | after(Tick)
+  // The same, and those whose latest bounce is under it then, as if the stroke were made there.
+  | brushed_at(Tick)
+
+// No trail was left until `dark_until`.
 pub type Trip {
   pub readonly shot: Shot,
   turns: List<Tick>,
-  lights_from: Tick,
-  has_new_balls: Bool = false,
+  lighting: Lighting,
   no_patch: Patch,
   dark_until: Tick = 0,
 }
@@ -34,13 +41,12 @@ pub fn Trip.new(from: Shot, timeline: Timeline) -> Trip {
   Trip {
     shot: if from.leads_to(timeline) { from } else { from.struck_again() },
     turns: timeline.turns,
-    lights_from: min(from.now, timeline.parting(from.turns)),
+    lighting: :after(min(from.now, timeline.parting(from.turns))),
     no_patch: Patch([]),
   }
 }
 
-// A trip from the strike of a changed table. No ball is lit until `brushed_at`, when it's as if the
-// stroke were made.
+// A trip from the strike of a changed table, whose balls have yet to be brushed.
 pub fn Trip.on_changed(setup: Setup, timeline: Timeline, brushed_at: Tick) -> Trip {
   proved require setup.is_playable()
   claim result.shot.leads_to(timeline)
@@ -48,20 +54,19 @@ pub fn Trip.on_changed(setup: Setup, timeline: Timeline, brushed_at: Tick) -> Tr
   Trip {
     shot: Shot.strike(setup),
     turns: timeline.turns,
-    lights_from: brushed_at,
-    has_new_balls: true,
+    lighting: :brushed_at(brushed_at),
     no_patch: Patch([]),
   }
 }
 
-// A trip from the strike that's only made for its traces. The same balls are lit all the way.
+// A trip from the strike that's only made for its traces.
 pub fn Trip.retracing(shot: Shot, timeline: Timeline) -> Trip {
   claim result.shot.leads_to(timeline)
 
   Trip {
     shot: shot.struck_again(),
     turns: timeline.turns,
-    lights_from: last_tick,
+    lighting: :unchanged,
     no_patch: Patch([]),
   }
 }
@@ -89,11 +94,13 @@ pub fn Trip.step(edit self, timeline: Timeline, patch: Patch, trail_length: F32)
     min(until_trails, longest_step)
   }
 
-  if now < @lights_from {
-    @shot.step_toward(timeline, u32(min(ticks, @lights_from - now)), @no_patch)
-    if @has_new_balls and @shot.now == @lights_from { @shot.light_up(patch) }
-  } else {
-    @shot.step_toward(timeline, u32(ticks), patch)
+  match @lighting {
+    :unchanged => @shot.step_toward(timeline, u32(ticks), @no_patch)
+    :after(start) | :brushed_at(start) if now < start => {
+      @shot.step_toward(timeline, u32(min(ticks, start - now)), @no_patch)
+      if @lighting == :brushed_at(@shot.now) { @shot.light_up(patch) }
+    }
+    else => @shot.step_toward(timeline, u32(ticks), patch)
   }
 
   if not leaves_trail { @dark_until = @shot.now }
