@@ -12,14 +12,14 @@ import ./swarm
 const dimming: F32 = 0.5
 
 // Why traces are to be drawn again: a resize has wiped them, or they outlasted a stroke.
-pub type Flaw = wiped | old_stroke
+type Flaw = wiped | old_stroke
 
-// `is_brushed` says whether the trails have a stroke's colors.
+// `has_stroke_colors` is true once a trail has been added under a stroke.
 pub type Traces {
   pub readonly trails: Film,
   pub readonly bounces: Film,
-  pub readonly flaw: Flaw? = none,
-  is_brushed: Bool = false,
+  flaw: Flaw? = none,
+  has_stroke_colors: Bool = false,
 }
 
 pub fn Traces.new() -> Traces { Traces { trails: Film(1, 1), bounces: Film(1, 1) } }
@@ -29,7 +29,7 @@ pub fn Traces.duplicate(self) -> Traces {
     trails: @trails.duplicate(),
     bounces: @bounces.duplicate(),
     flaw: @flaw,
-    is_brushed: @is_brushed,
+    has_stroke_colors: @has_stroke_colors,
   }
 }
 
@@ -37,33 +37,50 @@ pub fn Traces.blank_like(self) -> Traces {
   Traces { trails: @trails.blank_like(), bounces: @bounces.blank_like() }
 }
 
+// Only a shot that's held at a moment can have its traces drawn again. `release` is a frame in
+// which it isn't held, since it's playing or is past 1,000 m.
+pub type Event = resize | new_stroke(is_held: Bool) | clearing(is_held: Bool) | release
+
+// This alone decides whether the trails on show are kept, wiped or to be drawn again.
+pub fn Traces.undergo(edit self, event: Event) {
+  match event {
+    // Both films have started afresh at their new size.
+    :resize => @flaw = :wiped
+
+    // Whole trails that no stroke has colored will do as they are, and `trail_strength` dims them.
+    :new_stroke(true) if @flaw is none and not @has_stroke_colors => {}
+
+    // Any others stay in view until they've been drawn again.
+    :new_stroke(true) | :clearing(true) => @flaw = :old_stroke
+
+    // Nothing will be drawn again, so what's left from another stroke has to go.
+    :new_stroke(false) | :clearing(false) => @wipe_trails()
+    :release => if @flaw.take() == :old_stroke { @wipe_trails() }
+  }
+}
+
+// How much of the trails' light is to be shown. Plain ones are dimmed under a stroke.
+pub fn Traces.trail_strength(self, palette: Palette) -> F32 {
+  if @has_stroke_colors or palette.is_plain() { 1 } else { dimming }
+}
+
+// The colors in which they're to be drawn again, or none if they needn't be. In a new stroke's
+// colors, the trails of all but the lit balls would go out of sight.
+pub fn Traces.colors_for_redrawing(self, current: Palette) -> Palette? {
+  @flaw.map(flaw => if flaw == :old_stroke { palette.plain } else { current })
+}
+
 // Returns whether either picture was wiped.
 pub fn Traces.fit(edit self, table: HTMLCanvasElement, map: HTMLCanvasElement) -> Bool {
   lost_trails = @trails.fit(g.Extent(table.width), g.Extent(table.height))
   lost_bounces = @bounces.fit(g.Extent(map.width), g.Extent(map.height))
-  if lost_trails or lost_bounces { @flaw = :wiped }
+  if lost_trails or lost_bounces { @undergo(:resize) }
   lost_trails or lost_bounces
 }
 
 pub fn Traces.wipe_trails(edit self) {
   @trails.wipe()
-  @is_brushed = false
-}
-
-// Keeps the trails in view when a stroke is begun or cleared. Whole ones that no stroke has colored
-// will do as they are for a new stroke.
-pub fn Traces.outlast_stroke(edit self, is_cleared: Bool) {
-  if is_cleared or @is_brushed or @flaw is not none { @flaw = :old_stroke }
-}
-
-// For when they won't be drawn again.
-pub fn Traces.accept_flaw(edit self) {
-  if @flaw.take() == :old_stroke { @wipe_trails() }
-}
-
-// How much of the trails' light is to be shown.
-pub fn Traces.trail_strength(self, palette: Palette) -> F32 {
-  if @is_brushed or palette.is_plain() { 1 } else { dimming }
+  @has_stroke_colors = false
 }
 
 // Adds the shot's last step. A trail fades to about a third over `trail_length` meters. A jump's
@@ -80,7 +97,7 @@ pub fn Traces.add_trails(
   var kept = shot.fade_over(trail_length)
   if shot.now > shot.before and not palette.is_plain() {
     kept *= @trail_strength(palette)
-    @is_brushed = true
+    @has_stroke_colors = true
   }
 
   @trails.expose(kept, (edit pass) => {

@@ -153,14 +153,12 @@ pub fn World.mend_traces(edit self, timeline: Timeline, trail_length: F32) {
   // The shot on show keeps its moment and its turns, and each ball its place and its light.
   claim identical(@shot, old @shot)
 
-  flaw = @traces.flaw else return
+  colors = @traces.colors_for_redrawing(@palette) else return
   var jump = match @retrace.take() {
     some(earlier) if earlier.trip.will_do_for(timeline, trail_length) => earlier
     else => Jump { trip: Trip.retracing(@shot, timeline), traces: @traces.blank_like() }
   }
 
-  // In a new stroke's colors, the trails of all but the lit balls would go out of sight.
-  colors = if flaw == :old_stroke { palette.plain } else { @palette }
   if jump.go_on(timeline, @patch, colors, trail_length) {
     @traces = take jump.traces
   } else {
@@ -171,7 +169,7 @@ pub fn World.mend_traces(edit self, timeline: Timeline, trail_length: F32) {
 // A shot that's playing draws new traces as it goes, and one past 1,000 m can't be jumped to.
 pub fn World.leave_traces(edit self) {
   @retrace = none
-  @traces.accept_flaw()
+  @traces.undergo(:release)
 }
 
 pub fn World.show_preview(edit self, setup: Setup) {
@@ -180,12 +178,13 @@ pub fn World.show_preview(edit self, setup: Setup) {
   if @scenery.preview?.setup != setup { @scenery = Scenery.with_preview(setup) }
 }
 
-// Lights the balls that have bounced under the stroke. A new stroke starts the lights afresh, and
-// the trails too unless the shot is held at a moment.
+// Lights the balls that have bounced under the stroke. A new stroke starts the lights afresh.
 pub fn World.brush(edit self, stroke: [Vec2], is_new: Bool, lit_count: Int, is_held: Bool) {
-  if is_new or stroke.size < @patch.stroke.size {
+  // Clear the brush sends no word of its own, and is known by the stroke's having gone.
+  was_cleared = stroke.is_empty() and not @patch.is_empty()
+  if is_new or was_cleared {
     @shot.put_out_lights()
-    if is_held { @traces.outlast_stroke(stroke.is_empty()) } else { @traces.wipe_trails() }
+    @traces.undergo(if stroke.is_empty() { :clearing(is_held) } else { :new_stroke(is_held) })
     @palette = palette.plain
   }
 
