@@ -92,7 +92,7 @@ task play {
       if session.is_held {
         world.mend_traces(session.timeline, session.trail_length)
       } else {
-        world.leave_traces()
+        world.give_up_mending()
       }
     }
 

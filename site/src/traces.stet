@@ -37,9 +37,9 @@ pub fn Traces.blank_like(self) -> Traces {
   Traces { trails: @trails.blank_like(), bounces: @bounces.blank_like() }
 }
 
-// Only a shot that's held at a moment can have its traces drawn again. `release` is a frame in
-// which it isn't held, since it's playing or is past 1,000 m.
-pub type Event = resize | new_stroke(is_held: Bool) | clearing(is_held: Bool) | release
+// Only a shot that's held at a moment can have its traces drawn again. `not_held` is a frame in
+// which it's playing, or is past 1,000 m.
+pub type Event = resize | new_stroke(is_held: Bool) | clearing(is_held: Bool) | not_held
 
 // This alone decides whether the trails on show are kept, wiped or to be drawn again.
 pub fn Traces.undergo(edit self, event: Event) {
@@ -55,7 +55,7 @@ pub fn Traces.undergo(edit self, event: Event) {
 
     // Nothing will be drawn again, so what's left from another stroke has to go.
     :new_stroke(false) | :clearing(false) => @wipe_trails()
-    :release => if @flaw.take() == :old_stroke { @wipe_trails() }
+    :not_held => if @flaw.take() == :old_stroke { @wipe_trails() }
   }
 }
 
