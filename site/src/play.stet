@@ -60,62 +60,92 @@ task find_gpu {
   }
 }
 
+// The page counts these as they happen, and the loop looks at each frame for one that has gone up.
+// So several of a kind between two frames are as one.
+data Deeds { strikes: Int, strokes: Int, changes: Int }
+
+fn deeds_so_far() -> Deeds {
+  Deeds { strikes: session.strikes, strokes: brush.strokes_begun, changes: session.changes }
+}
+
 task play {
   run while @has_gpu == true and @table_canvas is some(canvas) and @map_canvas is some(map)
 
   wishes = await Inspector.wishes()
-  var world = new_world(), strikes = session.strikes, changes = session.changes
-  var strokes = brush.strokes_begun
+  var world = new_world(), heard = deeds_so_far()
   var last_frame = await Window.next_frame(), last_count = 0.0
   loop {
     now = await Window.next_frame()
     seconds = F32(min(now - last_frame, longest_frame) / 1000)
     last_frame = now
-    if replace(edit strikes, session.strikes) != session.strikes { world = new_world() }
 
-    world.fit(canvas, map)
-    is_new_stroke = replace(edit strokes, brush.strokes_begun) != brush.strokes_begun
-    world.brush(brush.stroke, is_new_stroke, @figures.lit, session.is_held)
-    if replace(edit changes, session.changes) != session.changes {
-      world.change_table(session.shot_setup)
-    }
-
+    // The shot moves only once the World has heard all the news. The pictures and the count come
+    // after that, in either order, so that they're of the same moment.
+    pass_on_news(edit world, edit heard, canvas, map)
     was_on_the_way = @is_on_the_way
-    @is_on_the_way =
-      not session.is_dragging and not world.catch_up(session.timeline, session.trail_length)
-    if session.is_dragging {
-      world.show_preview(session.setup)
-    } else if not @is_on_the_way {
-      if not session.is_paused { session.play_on(to_ticks(seconds * session.pace)) }
-      world.advance(session.timeline, session.trail_length)
-      session.note_arrival()
-      if session.is_held {
-        world.mend_traces(session.timeline, session.trail_length)
-      } else {
-        world.give_up_mending()
-      }
-    }
-
+    move_shot(edit world, seconds)
     pictures.draw_table(world, canvas)
     pictures.draw_map(world, map)
-
-    // The figures of a moment that's been gone to or paused at don't wait their turn.
-    are_figures_due = (session.is_paused or was_on_the_way)
-      and (@figures.at != world.shot.now or @figures.setup != world.setup)
-    if are_figures_due and not count.running or now - last_count >= time_between_counts {
+    if now - last_count >= time_between_counts or is_count_urgent(world, was_on_the_way) {
       last_count = now
-      count(
-        copy world.setup,
-        world.shot.places(),
-        world.shot.reaches(),
-        world.shot.lit_count(),
-        world.shot.now,
-      )
-      if wishes is :one_ball_in(spacing) {
-        inspect(copy world.setup, world.shot.sample(spacing), world.shot.now)
-      }
+      read_back(world, wishes)
     }
   }
+}
+
+// Tells the World what has happened since the last frame. The order matters at each step.
+fn pass_on_news(
+  edit world: World,
+  edit heard: Deeds,
+  canvas: HTMLCanvasElement,
+  map: HTMLCanvasElement,
+) {
+  latest = deeds_so_far()
+
+  // A strike makes a new World, which has to hear the rest.
+  if latest.strikes != heard.strikes { world = new_world() }
+
+  // What a stroke does to the trails depends on whether a resize has wiped them.
+  world.fit(canvas, map)
+
+  // A stroke that comes with a change counts as the older, and so lights it from its strike.
+  world.brush(brush.stroke, latest.strokes != heard.strokes, @figures.lit, session.is_held)
+  if latest.changes != heard.changes { world.change_table(session.shot_setup) }
+  heard = latest
+}
+
+fn move_shot(edit world: World, seconds: F32) {
+  // The shot waits during a drag, and so does any jump.
+  if session.is_dragging {
+    @is_on_the_way = false
+    return world.show_preview(session.setup)
+  }
+
+  // The timeline doesn't play on, or get longer, until the World has caught up with it.
+  @is_on_the_way = not world.catch_up(session.timeline, session.trail_length)
+  if @is_on_the_way { return }
+
+  if not session.is_paused { session.play_on(to_ticks(seconds * session.pace)) }
+  world.advance(session.timeline, session.trail_length)
+  session.note_arrival()
+  if session.is_held {
+    world.mend_traces(session.timeline, session.trail_length)
+  } else {
+    world.give_up_mending()
+  }
+}
+
+// The figures of a moment that's been gone to or paused at don't wait their turn.
+fn is_count_urgent(world: World, was_on_the_way: Bool) -> Bool {
+  is_awaited = session.is_paused or was_on_the_way
+  are_figures_stale = @figures.at != world.shot.now or @figures.setup != world.setup
+  is_awaited and are_figures_stale and not count.running
+}
+
+fn read_back(world: World, wishes: Inspector.wishes) {
+  shot = world.shot
+  count(world.setup, shot.places(), shot.reaches(), shot.lit_count(), shot.now)
+  if wishes is :one_ball_in(spacing) { inspect(world.setup, shot.sample(spacing), shot.now) }
 }
 
 fn new_world() -> World {
