@@ -15,7 +15,7 @@ import ./timeline_bar
 with Inspector = Nobody {}
 
 // Everything that's saved goes through the function that only saves a change.
-claim never uses Storage.set except [session.settle]
+claim never uses Storage.set except [session.finish_change]
 
 view Page() {
   <main on.keydown={commands.press(event)}>

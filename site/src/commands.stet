@@ -43,8 +43,8 @@ pub fn run(command: Command) {
     :add_post => stage.add(:post)
     :cut_pocket => stage.add(:pocket)
     :clear_brush => brush.clear()
-    :undo => session.go_back()
-    :redo => session.go_forward()
+    :undo => session.undo()
+    :redo => session.redo()
     :help => @shows_help = not @shows_help
   }
 }

@@ -1,7 +1,7 @@
 // What the person has chosen. The play loop reads it at each frame.
 import math { tau }
 import storage
-import extra/undo
+import extra/undo { History }
 import ./brush
 import ./edition { Edition }
 import ./scenes { Scene }
@@ -25,7 +25,7 @@ pub var in_play = first_edition(Playable.from_saved(@saved.value) else table_of(
 pub live setup = @in_play.table.setup
 
 // An arrow key that's held down takes some thirty steps a second, so this is about an hour of that.
-pub var history = undo.History<Edition>.new(max_steps: 100_000)
+pub var history = History<Edition>.new(max_steps: 100_000)
 
 // It's none once the person has made a table of their own.
 pub live scene = scene_of(@in_play.table)
@@ -113,6 +113,9 @@ pub fn step(millimeters: i8) {
   if @timeline.stepped(millimeters) is some(stop) { go_to(stop) }
 }
 
+// Pauses where the shot is, on a whole millimeter. Past 1,000 m it does nothing.
+pub fn hold() { step(0) }
+
 pub fn turn_back() {
   stop_tour()
   @is_paused = false
@@ -132,7 +135,8 @@ fn prepare_for(choice: Scene) {
   brush.clear()
 }
 
-// Goes to another setup in one step. That strikes, unless the shot is paused on the timeline.
+// Goes to a setup in one step, and ends any drag. If the table is then as it was, the shot is left
+// alone. Otherwise one that's held keeps its moment, and any other is struck anew.
 pub fn change(take changed: Setup) {
   proved require changed.is_playable()
   claim never uses strike except [keep_moment_or_strike]
@@ -149,6 +153,12 @@ pub fn drag(take changed: Setup) {
   put_in_play(@in_play.changed_to(Playable(changed)))
 }
 
+// The shot waits from now until `drop`, even if nothing is moved.
+pub fn begin_drag() { drag(@setup) }
+
+// Shows the table from before the drag again, and doesn't end the drag.
+pub fn put_back() { drag(@shot_setup) }
+
 fn put_in_play(take changed: Edition) {
   stop_tour()
   if @before_drag is none { @before_drag = @in_play }
@@ -163,10 +173,11 @@ pub fn drop() {
 
   before = @before_drag.take() else return
   if before.table != @in_play.table { @history.record(before) }
-  settle(before.table)
+  finish_change(before.table)
 }
 
-fn settle(before: Playable) {
+// Whatever may have changed the table ends with this.
+fn finish_change(before: Playable) {
   // Only a change replaces the saved table, which may be another tab's.
   claim if before == old @in_play.table { Storage.set never called }
 
@@ -189,24 +200,25 @@ fn keep_moment_or_strike() {
   claim @strikes == old @strikes + if is_kept { 0 } else { 1 }
   claim @changes == old @changes + if is_kept { 1 } else { 0 }
 
-  if not @is_paused or @timeline.now > longest { return strike() }
-  @changes += 1
+  if @is_held { @changes += 1 } else { strike() }
 }
 
-pub fn go_back() {
+pub fn undo() {
   claim never uses strike except [keep_moment_or_strike]
 
-  stop_tour()
-  before = copy @in_play.table
-  if not @is_dragging and @history.undo(edit @in_play) { settle(before) }
+  take_from_history((edit history, edit edition) => history.undo(edit edition))
 }
 
-pub fn go_forward() {
+pub fn redo() {
   claim never uses strike except [keep_moment_or_strike]
 
+  take_from_history((edit history, edit edition) => history.redo(edit edition))
+}
+
+fn take_from_history(bring_back: fn(edit History<Edition>, edit Edition) -> Bool) {
   stop_tour()
   before = copy @in_play.table
-  if not @is_dragging and @history.redo(edit @in_play) { settle(before) }
+  if not @is_dragging and bring_back(edit @history, edit @in_play) { finish_change(before) }
 }
 
 pub fn find_repeat() {

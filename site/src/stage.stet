@@ -47,7 +47,7 @@ fn press(event: PointerEvent) {
       picked_up_at: point,
     }
 
-    session.drag(session.setup)
+    session.begin_drag()
   } else if use_tool(point) is some(placed) {
     @grip = Grip { handle: placed, offset: Vec2.zero(), pointer: event.id }
   }
@@ -80,7 +80,7 @@ fn follow(event: PointerEvent) {
   // Dragging a handle back to the same pixel would leave rounding behind, and count as a change.
   (point, pixel) = (point_of(event), Framing(event.width, event.height).pixel)
   if picked_up_at is some(start) and (point - start).length() < pixel / 2 {
-    return session.drag(session.shot_setup)
+    return session.put_back()
   }
 
   var setup = session.setup

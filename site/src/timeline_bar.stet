@@ -51,7 +51,7 @@ view Track() {
       min={0}
       max={@length / millimeter}
       value={@now / millimeter}
-      on.pointerdown={if event.button == 0 { session.step(0) }}
+      on.pointerdown={if event.button == 0 { session.hold() }}
       on.input={session.go_to(Stop(value * millimeter))}
       on.keydown={press_key(event)}
     />
