@@ -3,7 +3,7 @@ import math { pi }
 import shading { Vec2, vec2 }
 import ./course { Course, Hit }
 import ./journey { Journey }
-import ./marks { Marks }
+import ./bounce_log { BounceLog }
 import ./timetable { Tick, last_tick, ticks_per_meter, to_meters, to_ticks }
 
 // A GPU's loop has to end, so a step allows only so many bounces, and a longer step more. That's
@@ -19,7 +19,7 @@ pub type Ball {
   pub readonly heading: Vec2,
   pub readonly journey: Journey,
   hit: Hit,
-  pub readonly marks: Marks = Marks(),
+  pub readonly bounces: BounceLog = BounceLog(),
 }
 
 // The length of `toward` makes no difference. That matters because a GPU's sines and cosines are
@@ -46,7 +46,7 @@ pub fn Ball.roll(edit self, course: Course, now: Tick, most_bounces: Size = leas
   _ = @roll_watching(course, now, most_bounces, _ => false)
 }
 
-// The same, and returns whether `is_watched` is true of the mark of any of those bounces.
+// The same, and returns whether `is_watched` is true of any of those bounces.
 pub fn Ball.roll_watching(
   edit self,
   course: Course,
@@ -71,25 +71,25 @@ pub fn Ball.roll_watching(
   var was_seen = false
   for _ in 0..most_bounces {
     if not @journey.is_due(now) { break }
-    mark = @end_leg(course, now) else break
-    if is_watched(mark) { was_seen = true }
+    bounce = @end_leg(course, now) else break
+    if is_watched(bounce) { was_seen = true }
   }
 
   was_seen
 }
 
-// Falls, or else bounces and returns the bounce's mark.
+// Falls, or else bounces and returns where that goes on the bounce map.
 fn Ball.end_leg(edit self, course: Course, now: Tick) -> Vec2? {
   @journey.fall(now, @hit.place)
   if not @is_rolling() { return none }
 
   (@from, @heading) = (@target(), reflect(@heading, @hit.normal))
   lean = @heading.cross(@hit.normal).atan2(@heading.dot(@hit.normal))
-  mark = vec2(@hit.rim, 0.5 - lean / pi)
-  @marks.add(mark)
+  bounce = vec2(@hit.rim, 0.5 - lean / pi)
+  @bounces.add(bounce)
   @hit = out_of_slit(course.first_hit(@from, @heading), @heading, @hit.normal)
   @journey.turn(now, to_ticks(@hit.distance))
-  mark
+  bounce
 }
 
 // A bounce is the same however late it's noticed, so it doesn't matter where a shot's steps fall.

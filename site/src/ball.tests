@@ -21,14 +21,14 @@ test "a ball leaves a cushion at the angle that it came in" {
   expect is_at(ball.from, 1, 0.5) and is_at(ball.position(1_500_000), 0.6, 0.8)
 
   // That's 3.5 m along a rim of 8 m, and it leans 36.87° the way that the rim runs.
-  expect is_at(ball.marks.latest() else Vec2.zero(), 3.5 / 8, 0.5 - 36.87 / 180)
+  expect is_at(ball.bounces.latest() else Vec2.zero(), 3.5 / 8, 0.5 - 36.87 / 180)
 }
 
 test "a ball bounces off a post, whose rim comes after the cushions'" {
   course = square(posts: [Disc { center: Vec2.zero(), radius: 0.5 }])
   ball = after(course, vec2(-0.9, 0.3), vec2(1, 0), 600_000)
   expect is_at(ball.from, -0.4, 0.3) and is_at(ball.heading, -0.28, 0.96)
-  expect (ball.marks.latest()?.x else 0).is_near((8 + 0.5 * 2.4981) / (8 + pi), 0.0001)
+  expect (ball.bounces.latest()?.x else 0).is_near((8 + 0.5 * 2.4981) / (8 + pi), 0.0001)
 }
 
 test "a ball falls into the pocket that it reaches, and stays there" {

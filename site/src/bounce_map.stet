@@ -67,8 +67,8 @@ view Rim() {
   live course = session.setup.course()
 
   <div class="rim">
-    for k in 0..@course.rim_marks.size - 1 {
-      share = (@course.rim_marks[k + 1] - @course.rim_marks[k]) / @course.rim_length()
+    for k in 0..@course.rim_offsets.size - 1 {
+      share = (@course.rim_offsets[k + 1] - @course.rim_offsets[k]) / @course.rim_length()
       <span style.width="{share * 100}%">
         if k < @course.cushions.size {
           {outline.letter(k)}

@@ -10,14 +10,14 @@ import ./tally { Place, most_pockets, on_table }
 const skin: F32 = 0.000002
 
 // The rim is every surface that balls bounce off, laid end to end: the cushions and then the posts.
-// `rim_marks` has the distance along it at which each begins, and last its whole length.
+// `rim_offsets` has the distance along it at which each begins, and last its whole length.
 pub type Course {
   pub readonly cushions: List<Cushion>,
   pub readonly posts: List<Disc>,
   pub readonly pockets: List<Disc>,
-  pub readonly rim_marks: List<F32>,
+  pub readonly rim_offsets: List<F32>,
 }
-  claim @rim_marks.size == @cushions.size + @posts.size + 1
+  claim @rim_offsets.size == @cushions.size + @posts.size + 1
   claim @pockets.size <= most_pockets
 
 // What a ball meets after `distance`. `normal` points back into the open, `rim` runs from 0 to 1
@@ -28,11 +28,11 @@ pub fn Course.new(cushions: [Cushion], posts: [Disc] = [], pockets: [Disc] = [])
   require pockets.size <= most_pockets
 
   lengths = cushions.map(cushion => cushion.length_to(1)) + posts.map(post => post.radius * tau)
-  rim_marks = List.filled_by(lengths.size + 1, k => math.sum(lengths[..k]))
-  Course { cushions, posts, pockets, rim_marks }
+  rim_offsets = List.filled_by(lengths.size + 1, k => math.sum(lengths[..k]))
+  Course { cushions, posts, pockets, rim_offsets }
 }
 
-pub fn Course.rim_length(self) -> F32 { @rim_marks[@rim_marks.size - 1] }
+pub fn Course.rim_length(self) -> F32 { @rim_offsets[@rim_offsets.size - 1] }
 
 pub fn Course.first_hit(self, from: Vec2, heading: Vec2) -> Hit {
   var first = Hit { distance: F32.max_value(), normal: -heading }
@@ -40,7 +40,7 @@ pub fn Course.first_hit(self, from: Vec2, heading: Vec2) -> Hit {
     t = cushion.exit(from, heading) else continue
     (distance, normal) = (heading.dot(cushion.point(t) - from), cushion.normal(t))
     if is_ahead(distance, heading, normal) and distance < first.distance {
-      first = Hit { distance, normal, rim: @rim_marks[k] + cushion.length_to(t) }
+      first = Hit { distance, normal, rim: @rim_offsets[k] + cushion.length_to(t) }
     }
   }
 
@@ -52,7 +52,7 @@ pub fn Course.first_hit(self, from: Vec2, heading: Vec2) -> Hit {
     normal = (from + heading * distance - post.center).normalize_or_zero()
     if is_ahead(distance, heading, normal) and distance < first.distance {
       around = fract(normal.y.atan2(normal.x) / tau) * tau * post.radius
-      first = Hit { distance, normal, rim: @rim_marks[@cushions.size + k] + around }
+      first = Hit { distance, normal, rim: @rim_offsets[@cushions.size + k] + around }
     }
   }
 

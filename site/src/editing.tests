@@ -1,6 +1,6 @@
 import ./ball { Ball }
 import ./referee { Referee }
-import ./reshaping { Stroke, reshaped }
+import ./reshaping { Tweak, reshaped }
 import ./scenes { Scene }
 
 fn is_at(point: Vec2, x: F32, y: F32) -> Bool { (point - vec2(x, y)).length() < 0.0001 }
@@ -63,8 +63,8 @@ test "the striker snaps to a focus that's near, and a cushion doesn't" {
   expect is_at(snapped(oval, :cushion(0), vec2(1, 0.02)), 1, 0.02)
 }
 
-test "however a table is reshaped, no ball crosses a cushion" (scene: Scene, strokes: [Stroke; 8]) {
-  setup = reshaped(scene, strokes)
+test "however a table is reshaped, no ball crosses a cushion" (scene: Scene, tweaks: [Tweak; 8]) {
+  setup = reshaped(scene, tweaks)
   expect setup.is_playable()
   course = setup.course()
   referee = Referee(course)
@@ -75,10 +75,10 @@ test "however a table is reshaped, no ball crosses a cushion" (scene: Scene, str
 
 test "wherever the shot is struck and aimed, the arrow is in the picture and points that way" (
   scene: Scene,
-  strokes: [Stroke; 4],
+  tweaks: [Tweak; 4],
   aim: u8,
 ) {
-  var setup = Setup { ..reshaped(scene, strokes), aim: F32(aim) }
+  var setup = Setup { ..reshaped(scene, tweaks), aim: F32(aim) }
   for _ in 0..12 {
     drag(edit setup, :striker, setup.striker + direction(setup.aim) * 0.3)
   }

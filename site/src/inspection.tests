@@ -25,8 +25,8 @@ Camera is Inspector {
 
 with test_tabs, Inspector = Camera {}
 
-// The snapshots of the next few frames.
-fn film(frames: Int) -> List<Snapshot> {
+// There's one for each frame.
+fn next_snapshots(frames: Int) -> List<Snapshot> {
   earlier = Inspector.inspect.calls.size
   wait(frame * frames)
   Inspector.inspect.calls[earlier..].map(call => call.args.snapshot)
@@ -62,7 +62,7 @@ test "on the GPU, the balls keep the rules on every table" {
     tab.click(scene.title)
     tab.type("Fan", "10")
     tab.type("Pace", "3")
-    expect_the_rules(film(6))
+    expect_the_rules(next_snapshots(6))
   }
 }
 
@@ -78,12 +78,12 @@ test "on the GPU, the balls keep the rules on a reshaped table, and when they're
   tab.click("Cut pocket")
   press_at(tab, -0.3, 0.4)
   tab.type("Pace", "3")
-  out = film(6)
+  out = next_snapshots(6)
   expect out[0].setup.posts.size == 1 and out[5].balls.count(seen => seen.place == 1) > 50
   expect_the_rules(out)
 
   tab.click("Turn back")
-  back = film(4)
+  back = next_snapshots(4)
   expect_the_rules(back)
 
   // The turn is made at the next whole millimeter, and a few balls bounce before that.
@@ -108,9 +108,9 @@ test "on the GPU, every ball that's turned back in the triangle comes home at th
   tab = open_page()
   tab.click("Triangle")
   tab.type("Pace", "8")
-  striker = film(2)[0].setup.striker
+  striker = next_snapshots(2)[0].setup.striker
   tab.click("Turn back")
-  expect film(2)[1].drawn_at.all(point => (point - striker).length() < 0.0001)
+  expect next_snapshots(2)[1].drawn_at.all(point => (point - striker).length() < 0.0001)
 }
 
 test "on the GPU, balls keep the pace in the crack where a post touches a cushion" {
@@ -126,7 +126,7 @@ test "on the GPU, balls keep the pace in the crack where a post touches a cushio
   tab = open_page()
   tab.store(:local, "table", json.encode(setup))
   tab.reload()
-  snapshots = film(6)
+  snapshots = next_snapshots(6)
   referee = Referee(setup.course())
   expect snapshots[0].setup == setup and snapshots.any(snapshot => snapshot.now == 1_000_000)
   for snapshot in snapshots {
@@ -140,7 +140,7 @@ fn white_ball_on(tab: BrowserTab, leg: Leg, edit now: Int) -> Motion {
   loop {
     room = F64(leg.end() - 10_000 - now) / 250_000
     tab.type("Pace", "{(room.log2() * 2).floor().to_int_clamped(-4, 8)}")
-    snapshot = film(1)[0]
+    snapshot = next_snapshots(1)[0]
     now = snapshot.now
     seen = snapshot.balls[white_ball]
     if now > leg.start + 10_000 {
@@ -159,7 +159,7 @@ test "on the GPU, the white ball comes back whenever its path is labeled repeati
   for _ in 0..6 {
     tab.press("r")
     tab.type("Pace", "-4")
-    start = film(1)[0]
+    start = next_snapshots(1)[0]
     path = Path.of(start.setup)
     :repeating(period) = path.verdict else panic("nothing was found")
     expect tab.texts(css("#verdict")) == ["Repeating after {period} bounces"]
@@ -173,7 +173,7 @@ test "on the GPU, the white ball comes back whenever its path is labeled repeati
 // The balls at a moment that the shot is paused at.
 fn seen_at(tab: BrowserTab, meters: Str) -> Snapshot {
   go_to(tab, meters)
-  film(1)[0]
+  next_snapshots(1)[0]
 }
 
 test "on the GPU, the balls gather on one focus of the oval and then on the other" {
@@ -198,13 +198,13 @@ test "on the GPU, 60 m on the stadium is exactly the same however it's reached" 
 
   tab.click("Strike")
   tab.type("Pace", "8")
-  expect film(16)[14] == typed
+  expect next_snapshots(16)[14] == typed
   expect seen_at(tab, "60") == typed
 
   tab.click("Strike")
   for meters in ["80", "7", "59.99"] { go_to(tab, meters) }
   tab.click("Step on 1 cm")
-  expect film(1)[0] == typed
+  expect next_snapshots(1)[0] == typed
 }
 
 fn are_home(snapshot: Snapshot) -> Bool {
@@ -227,7 +227,7 @@ test "on the GPU, the balls turn at each mark, by playing or by a jump, until it
   jumped = seen_at(tab, "5.4")
   go_to(tab, "4.15")
   tab.click("Play")
-  expect film(5)[4] == jumped
+  expect next_snapshots(5)[4] == jumped
 
   go_to(tab, "2")
   tab.click("Turn back")
@@ -249,7 +249,7 @@ test "on the GPU, lit balls can be followed back to the start" {
   tab.pointer_down()
   point_at_map(tab, 0.3, 60)
   tab.pointer_up()
-  (lit, count) = (film(1)[0].lit, lit_count(tab))
+  (lit, count) = (next_snapshots(1)[0].lit, lit_count(tab))
   expect 2000 < count < 10_000
 
   // They're one arc of the ring, and none has bounced yet.
@@ -307,7 +307,7 @@ test "on the GPU, a stroke that's made during a jump counts from the moment on s
   dab(tab)
   expect is_on_the_way(tab)
   wait_to_arrive(tab)
-  expect film(1)[0] == brushed_first
+  expect next_snapshots(1)[0] == brushed_first
 }
 
 test "on the GPU, the balls come home to a striking point that's moved while paused" {
@@ -321,7 +321,7 @@ test "on the GPU, the balls come home to a striking point that's moved while pau
   wait_to_arrive(tab)
   expect tab.is_visible("Play") and tab.is_visible("10.000 m of 12.000 m")
   expect turns(tab) == ["Turn at 5.000 m"]
-  home = film(1)[0]
+  home = next_snapshots(1)[0]
   expect (home.setup.striker - vec2(0.3, 0.4)).length() < 0.01 and are_home(home)
 }
 
@@ -333,10 +333,10 @@ test "on the GPU, the stroke outlasts a change, and lights what it would from th
   tab.pointer_down()
   point_at_map(tab, 0.3, 60)
   tab.pointer_up()
-  before = film(1)[0]
+  before = next_snapshots(1)[0]
   tab.press_in("Striking point", "up")
   wait_to_arrive(tab)
-  (changed, count) = (film(1)[0], lit_count(tab))
+  (changed, count) = (next_snapshots(1)[0], lit_count(tab))
   expect 2000 < count < 10_000 and changed.lit != before.lit
 
   tab.click("Strike")
@@ -350,18 +350,18 @@ test "on the GPU, a change lights from the strike, but a later stroke or an idle
   slow_down_jumps(tab)
   go_to(tab, "60")
   dab(tab)
-  (brushed, count) = (film(1)[0], lit_count(tab))
+  (brushed, count) = (next_snapshots(1)[0], lit_count(tab))
   point_at(tab, 0, 0.36)
   tab.pointer_down()
   wait(frame)
   tab.pointer_up()
-  expect film(1)[0] == brushed
+  expect next_snapshots(1)[0] == brushed
 
   // Undo overtakes the change, and is one itself.
   tab.press_in("Striking point", "up")
   tab.click("Undo")
   wait_to_arrive(tab)
-  expect film(1)[0].balls == brushed.balls and lit_count(tab) > 4 * count
+  expect next_snapshots(1)[0].balls == brushed.balls and lit_count(tab) > 4 * count
 
   // Each step of a test runs some eight frames, so only one comes between the change and the
   // stroke.
@@ -373,7 +373,7 @@ test "on the GPU, a change lights from the strike, but a later stroke or an idle
   expect is_on_the_way(tab)
   tab.pointer_up()
   wait_to_arrive(tab)
-  expect film(1)[0] == brushed and lit_count(tab) == count
+  expect next_snapshots(1)[0] == brushed and lit_count(tab) == count
 }
 
 test "on the GPU, drawing a paused picture again moves no ball, mark or moment, and changes no light" {
@@ -388,7 +388,7 @@ test "on the GPU, drawing a paused picture again moves no ball, mark or moment, 
   tab.click("Turn back")
   before = seen_at(tab, "7")
   tab.resize(1000, 650)
-  expect film(4).all(snapshot => snapshot == before) and before.lit.has(true)
+  expect next_snapshots(4).all(snapshot => snapshot == before) and before.lit.has(true)
   expect turns(tab) == ["Turn at 5.000 m"] and tab.is_visible("Play")
   expect tab.is_visible("7.000 m of 10.000 m")
 }

@@ -13,7 +13,7 @@ const rows = 120
 const paint = rgb(1, 0.75, 0.4)
 
 // `stroke` is the line that the brush took, and `distances` has how far each place is outside it.
-// Like a ball's mark, the stroke's points run from (0, 0) to (1, 1).
+// Like a ball's bounces, the stroke's points run from (0, 0) to (1, 1).
 pub type Patch { pub readonly stroke: List<Vec2>, distances: g.Grid<F32> }
 
 pub fn Patch.new(stroke: [Vec2]) -> Patch {
@@ -34,15 +34,15 @@ pub fn Patch.new(stroke: [Vec2]) -> Patch {
 
 pub fn Patch.is_empty(self) -> Bool { @stroke.is_empty() }
 
-fn Patch.distance_at(self, mark: Vec2) -> F32 {
-  @distances.sample(mark, (a, b, t) => a + (b - a) * t)
+fn Patch.distance_at(self, point: Vec2) -> F32 {
+  @distances.sample(point, (a, b, t) => a + (b - a) * t)
 }
 
-pub fn Patch.covers(self, mark: Vec2) -> Bool { @distance_at(mark) <= 0 }
+pub fn Patch.covers(self, point: Vec2) -> Bool { @distance_at(point) <= 0 }
 
 // A faint wash with a bright edge. `pixel` is a pixel's share of the map's height.
-pub fn Patch.color_at(self, mark: Vec2, pixel: F32) -> Rgb {
-  distance = @distance_at(mark)
+pub fn Patch.color_at(self, point: Vec2, pixel: F32) -> Rgb {
+  distance = @distance_at(point)
   paint * (
     smoothstep(pixel, -pixel, distance) * 0.03 + smoothstep(pixel * 1.3, 0, distance.abs()) * 0.7
   )

@@ -2,7 +2,7 @@ import math { pi }
 import shading { vec2 }
 import ./disc { Disc }
 import ./referee { Referee }
-import ./reshaping { Stroke, reshaped }
+import ./reshaping { Tweak, reshaped }
 import ./scenes { Scene }
 
 // In the circle, a ball that's struck straight up from here goes around a regular polygon.
@@ -85,12 +85,9 @@ test "every kind of label is true, whichever way the ball is aimed" {
   for k in 0..40 { expect is_borne_out(Setup { ..setup, aim: F32(k) + 0.5 }) }
 }
 
-test "every kind of label is true, however a table is reshaped" (
-  scene: Scene,
-  strokes: [Stroke; 8],
-) {
+test "every kind of label is true, however a table is reshaped" (scene: Scene, tweaks: [Tweak; 8]) {
   set_time_limit(2m)
-  expect is_borne_out(reshaped(scene, strokes))
+  expect is_borne_out(reshaped(scene, tweaks))
 }
 
 test "most paths do get a label" {

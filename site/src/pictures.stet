@@ -26,7 +26,7 @@ pub fn draw_table(world: World, canvas: HTMLCanvasElement) {
       :add,
       pixel => light.develop((balls.sample(pixel.uv) + glow.sample(pixel.uv)).rgb()).opaque(),
     )
-    world.scenery.track.draw_path(edit pass, view)
+    world.scenery.white_path.draw_legs(edit pass, view)
     if world.scenery.preview is none { white_ball.draw_ball(edit pass, world.shot) }
   })
 }
@@ -67,7 +67,7 @@ pub fn draw_map(world: World, canvas: HTMLCanvasElement) {
         + patch.color_at(pixel.uv, pixel_size)
         + light.develop(bounces.sample(pixel.uv).rgb())
     )
-    world.scenery.track.draw_marks(edit pass)
+    world.scenery.white_path.draw_bounces(edit pass)
   })
 }
 

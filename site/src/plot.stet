@@ -4,7 +4,7 @@ import graphics as g
 import shading { Camera2d, Rgb, Vec2, rgb, smoothstep }
 import ./course { Course }
 import ./light
-import ./marks { marks_kept }
+import ./bounce_log { bounces_kept }
 import ./palette { Palette }
 import ./patch { map_size }
 import ./shapes { Dot }
@@ -22,27 +22,27 @@ const batch = 4
 const paper = rgb(0.002, 0.0035, 0.01)
 const ruling = rgb(0.012, 0.016, 0.034)
 
-// The place on the map for a ball's mark.
-pub fn spot(mark: Vec2) -> Vec2 { mark * map_size }
+// The place on the map for a ball's bounce.
+pub fn spot(bounce: Vec2) -> Vec2 { bounce * map_size }
 
 // Adds the bounces of the last step. `pixel` is a pixel's share of the map's height.
 pub fn draw_new_bounces(edit pass: g.RenderPass, shot: Shot, pixel: F32) {
   members = shot.members
-  for youngest in 0..marks_kept by batch {
-    balls_left = members.count(member => member.new_mark(u32(youngest)) is not none)
+  for youngest in 0..bounces_kept by batch {
+    balls_left = members.count(member => member.new_bounce(u32(youngest)) is not none)
     shapes.draw_specks(edit pass, shot_size * batch, only_if: balls_left, k => {
       member = members.items()[k / batch]
       Dot {
-        at: spot(try member.new_mark(u32(youngest + k % batch))),
+        at: spot(try member.new_bounce(u32(youngest + k % batch))),
         color: light.color_of(member.tint) * (1.1e-7 / pixel.powi(2)),
       }
     })
   }
 
-  shapes.draw_dots(edit pass, bead_count * marks_kept, max(pixel * 1.2, 0.0035), k => {
-    bead = members.items()[k / marks_kept * bead_spacing]
+  shapes.draw_dots(edit pass, bead_count * bounces_kept, max(pixel * 1.2, 0.0035), k => {
+    bead = members.items()[k / bounces_kept * bead_spacing]
     Dot {
-      at: spot(try bead.new_mark(u32(k % marks_kept))),
+      at: spot(try bead.new_bounce(u32(k % bounces_kept))),
       color: light.color_of(bead.tint) * 0.45,
     }
   })
@@ -55,7 +55,7 @@ pub fn draw_latest_bounces(edit pass: g.RenderPass, shot: Shot, palette: Palette
     member = members.items()[k]
     if not member.ball.is_rolling() { return none }
     Dot {
-      at: spot(try member.ball.marks.latest()),
+      at: spot(try member.ball.bounces.latest()),
       color: palette.color_of(member) * (8e-7 / pixel.powi(2)),
     }
   })
@@ -64,8 +64,8 @@ pub fn draw_latest_bounces(edit pass: g.RenderPass, shot: Shot, palette: Palette
 // The blank map, which is ruled every 45° and between one cushion or post and the next.
 pub fn paper_at(course: Course, uv: Vec2, pixel: F32) -> Rgb {
   var nearest = (uv.y - (uv.y * 4).round() / 4).abs()
-  for mark in course.rim_marks {
-    nearest = min(nearest, (uv.x - mark / course.rim_length()).abs() * map_size.x)
+  for offset in course.rim_offsets {
+    nearest = min(nearest, (uv.x - offset / course.rim_length()).abs() * map_size.x)
   }
 
   paper + ruling * smoothstep(pixel, 0, nearest)

@@ -37,7 +37,7 @@ pub fn Preview.new(setup: Setup) -> Preview {
 
 pub fn Preview.draw_rays(self, edit pass: g.RenderPass, view: Framing) {
   legs = @legs
-  shapes.draw_strokes(edit pass, leg_count, view.pixel * 1.5, k => {
+  shapes.draw_ribbons(edit pass, leg_count, view.pixel * 1.5, k => {
     RayLeg { ball, tint, fade } = legs.items()[k]
     color = light.color_of(tint) * (fade * 0.0003 / view.pixel)
     shapes.Line { start: ball.from, end: ball.target(), color }
@@ -49,7 +49,7 @@ pub fn Preview.draw_bounces(self, edit pass: g.RenderPass) {
   shapes.draw_dots(edit pass, leg_count, 0.006, k => {
     RayLeg { ball, tint, fade } = legs.items()[k]
     shapes.Dot {
-      at: plot.spot(try ball.marks.latest()),
+      at: plot.spot(try ball.bounces.latest()),
       color: light.color_of(tint) * (fade * 1.5),
     }
   })

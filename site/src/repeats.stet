@@ -43,7 +43,7 @@ pub fn period(path: [Departure]) -> Size? {
   none
 }
 
-// A path that only crosses its own track, or only runs parallel to it, is never called repeating.
+// A path that only crosses itself, or only runs parallel to itself, is never called repeating.
 pub proof fn half_a_return_is_not_enough(path: [Departure]) {
   require every k in 1..path.size {
     1000 <= (path[k].direction - path[0].direction).abs() <= 359_000

@@ -1,19 +1,20 @@
-// Tables of a person's own, for tests that are given generated strokes.
+// Tables of a person's own, for tests that are given generated tweaks.
 import shading { vec2 }
 import ./editing { Kind }
 import ./scenes { Scene }
 import ./setup { Setup }
 
-pub data Stroke { handle: u8, x: i8, y: i8, adds: Kind? }
+// It adds a post or a pocket at a point, or else drags a handle there.
+pub data Tweak { handle: u8, x: i8, y: i8, adds: Kind? }
 
-pub fn reshaped(scene: Scene, strokes: [Stroke]) -> Setup {
+pub fn reshaped(scene: Scene, tweaks: [Tweak]) -> Setup {
   var setup = scene.setup()
-  for stroke in strokes {
-    to = vec2(F32(stroke.x), F32(stroke.y)) / 80
+  for tweak in tweaks {
+    to = vec2(F32(tweak.x), F32(tweak.y)) / 80
     all = editing.handles(setup)
-    match stroke.adds {
+    match tweak.adds {
       some(kind) => _ = editing.add(edit setup, kind, to)
-      none => editing.drag(edit setup, all[Int(stroke.handle) % all.size], to)
+      none => editing.drag(edit setup, all[Int(tweak.handle) % all.size], to)
     }
   }
 

@@ -3,17 +3,17 @@ import ./furniture { Furniture }
 import ./path { Path }
 import ./preview { Preview }
 import ./setup { Setup }
-import ./white_ball { Track }
+import ./white_ball { WhitePath }
 
 // While there's a preview, it's drawn in place of the shot.
 pub type Scenery {
   pub readonly furniture: Furniture,
-  pub readonly track: Track,
+  pub readonly white_path: WhitePath,
   pub readonly preview: Preview? = none,
 }
 
 pub fn Scenery.new(setup: Setup) -> Scenery {
-  Scenery { furniture: Furniture(setup), track: Track(Path.of(setup)) }
+  Scenery { furniture: Furniture(setup), white_path: WhitePath(Path.of(setup)) }
 }
 
 pub fn Scenery.with_preview(setup: Setup) -> Scenery {

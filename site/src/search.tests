@@ -1,7 +1,7 @@
 import vectors
 import ./disc { Disc }
 import ./referee { Motion, Referee }
-import ./reshaping { Stroke, reshaped }
+import ./reshaping { Tweak, reshaped }
 import ./scenes { Scene }
 
 fn periods_found(take setup: Setup, count: Size) -> List<Int> {
@@ -59,10 +59,10 @@ test "on every table, the referee's own tracing bears out each label" {
 
 test "however a table is reshaped, the referee bears out each label" (
   scene: Scene,
-  strokes: [Stroke; 8],
+  tweaks: [Tweak; 8],
 ) {
   set_time_limit(2m)
-  setup = reshaped(scene, strokes)
+  setup = reshaped(scene, tweaks)
   referee = Referee(setup.course())
   for (strike, period) in finds(setup, 4) {
     expect referee.comes_back(strike.striker, strike.aim, period)

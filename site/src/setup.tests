@@ -1,5 +1,5 @@
 import ./outline
-import ./reshaping { Stroke, reshaped }
+import ./reshaping { Tweak, reshaped }
 import ./scenes { Scene }
 
 fn box(x: F32, y: F32) -> Outline {
@@ -38,7 +38,7 @@ test "a table isn't playable inside out, crossing itself, or with the striker of
   expect not Setup { ..square, striker: vec2(1.1, 0) }.is_playable()
 }
 
-test "any table that a person makes is read back exactly" (scene: Scene, strokes: [Stroke; 8]) {
-  setup = reshaped(scene, strokes)
+test "any table that a person makes is read back exactly" (scene: Scene, tweaks: [Tweak; 8]) {
+  setup = reshaped(scene, tweaks)
   expect Playable.from_saved(json.decode<Setup>(json.encode(setup)))?.setup == setup
 }

@@ -7,7 +7,7 @@ import shading { Rgb, Vec2, gray, smoothstep, vec2 }
 
 pub data Dot { at: Vec2, color: Rgb }
 
-// A line or a stroke is this much as bright at its start as at its end.
+// A line or a ribbon is this much as bright at its start as at its end.
 pub data Line { start: Vec2, end: Vec2, color: Rgb, start_strength: F32 = 1 }
 
 // What a corner hands on to its pixels. `offset` runs from -1 to 1 across the shape.
@@ -75,9 +75,9 @@ pub fn draw_dots(edit pass: g.RenderPass, count: u32, radius: F32, dot: pure fn(
   )
 }
 
-// A stroke fades to nothing at `radius` on either side. Its ends are square, so strokes join
+// A ribbon fades to nothing at `radius` on either side. Its ends are square, so ribbons join
 // evenly.
-pub fn draw_strokes(edit pass: g.RenderPass, count: u32, radius: F32, line: pure fn(Size) -> Line) {
+pub fn draw_ribbons(edit pass: g.RenderPass, count: u32, radius: F32, line: pure fn(Size) -> Line) {
   camera = pass.camera
   pass.draw(
     :triangles,

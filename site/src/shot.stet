@@ -18,19 +18,19 @@ pub const bead_count = shot_size / bead_spacing
 pub data Stretch { start: Vec2, end: Vec2 }
 
 // `tint` runs from 0 to 1 across the fan that the balls were struck in. In the last step, the ball
-// rolled along `approach`, and if it then bounced, along `rebound`. It had made `marks_before`
-// marks until then.
+// rolled along `approach`, and if it then bounced, along `rebound`. It had bounced `bounces_before`
+// times until then.
 pub data Member {
   ball: Ball,
   tint: F32,
   approach: Stretch,
   rebound: Stretch,
-  marks_before: u32 = 0,
+  bounces_before: u32 = 0,
   is_lit: Bool = false,
 }
 
 // A bounce of the last step, counting back from the latest.
-pub fn Member.new_mark(self, age: u32) -> Vec2? { @ball.marks.since(@marks_before, age) }
+pub fn Member.new_bounce(self, age: u32) -> Vec2? { @ball.bounces.since(@bounces_before, age) }
 
 // The last step took the clock from `before` to `now`. The balls were turned back at each of
 // `turns`.
@@ -103,9 +103,12 @@ fn Member.roll(
   claim identical(@rebound.end, @ball.position(now))
 
   leg = @ball.journey.leg
-  @marks_before = @ball.marks.total
+  @bounces_before = @ball.bounces.total
   @approach = Stretch { start: @ball.position(before), end: @ball.position(now) }
-  if @ball.roll_watching(course, now, most_bounces, mark => patch.covers(mark)) { @is_lit = true }
+  if @ball.roll_watching(course, now, most_bounces, bounce => patch.covers(bounce)) {
+    @is_lit = true
+  }
+
   end = @ball.position(now)
   @rebound = Stretch { start: if @ball.journey.leg != leg { @ball.from } else { end }, end }
 }
@@ -158,7 +161,9 @@ pub fn Shot.step_toward(edit self, timeline: Timeline, most_ticks: u32, patch: P
 pub fn Shot.light_up(edit self, patch: Patch) {
   @members.each((_, edit member) => {
     if not member.ball.is_rolling() { return }
-    if member.ball.marks.latest() is some(mark) and patch.covers(mark) { member.is_lit = true }
+    if member.ball.bounces.latest() is some(bounce) and patch.covers(bounce) {
+      member.is_lit = true
+    }
   })
 }
 

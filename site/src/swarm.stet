@@ -30,7 +30,7 @@ pub fn draw_trails(
     trail(member, k % 2 == 0, color, step, fading)
   })
 
-  shapes.draw_strokes(edit pass, 2 * bead_count, view.pixel, k => {
+  shapes.draw_ribbons(edit pass, 2 * bead_count, view.pixel, k => {
     bead = members.items()[k / 2 * bead_spacing]
     color = palette.for_beads().color_of(bead) * (0.0009 * exposure / view.pixel)
     trail(bead, k % 2 == 0, color, step, fading)
@@ -72,7 +72,7 @@ fn place_in_pocket(member: Member, pocket: Disc, depth: F32, now: Tick) -> Vec2 
 // Each bead has a short bright tail, which keeps it in sight however well the crowd is mixed.
 pub fn draw_beads(edit pass: g.RenderPass, shot: Shot, palette: Palette, view: Framing) {
   members = shot.members
-  shapes.draw_strokes(edit pass, bead_count, max(view.pixel * 1.2, 0.004), k => {
+  shapes.draw_ribbons(edit pass, bead_count, max(view.pixel * 1.2, 0.004), k => {
     bead = members.items()[k * bead_spacing]
     end = bead.rebound.end
     length = if bead.ball.is_rolling() {

@@ -2,7 +2,7 @@ import shading { Vec2, vec2 }
 import ./disc { Disc }
 import ./inspection { Sighting, sight }
 import ./referee { Referee, is_on_time }
-import ./reshaping { Stroke, reshaped }
+import ./reshaping { Tweak, reshaped }
 import ./scenes { Scene }
 import ./setup { Setup }
 import ./tally { Tally }
@@ -105,11 +105,11 @@ type Move = go_to(HalfMeters) | step_on | play(u8) | turn_back
 
 test "a moment is just as in a fresh shot with the same turns, and keeps the rules" (
   scene: Scene,
-  strokes: [Stroke; 2],
+  tweaks: [Tweak; 2],
   moves: [Move; 6],
 ) {
   set_time_limit(10m)
-  setup = reshaped(scene, strokes)
+  setup = reshaped(scene, tweaks)
   var reel = Reel(setup), now = 0, marks = List<Int>()
   for move in moves {
     match move {
@@ -230,7 +230,7 @@ test "a trip goes on to a new moment, unless it has passed it, its trails or a n
 test "a changed shot has the balls and the lights that playing it from its strike would have" {
   set_time_limit(5m)
   scene = each(Scene.oval, Scene.post, Scene.pool)
-  setup = reshaped(scene, [Stroke { handle: 0, x: 30, y: -50, adds: :pocket }])
+  setup = reshaped(scene, [Tweak { handle: 0, x: 30, y: -50, adds: :pocket }])
   stroke = [vec2(0.1, 0.3), vec2(0.9, 0.6)]
   var changed = Reel(scene.setup()), played = Reel(setup)
   changed.go_to(3000)

@@ -12,20 +12,20 @@ import ./tally { shot_size }
 const gold = rgb(0.9, 0.4, 0.05)
 const legs_shown = 6
 
-// `lines` is for the table, and `marks` for the bounce map.
-pub type Track { lines: gpu.Buffer<Line>, marks: gpu.Buffer<Dot> }
+// `lines` is for the table, and `dots` for the bounce map.
+pub type WhitePath { lines: gpu.Buffer<Line>, dots: gpu.Buffer<Dot> }
 
-pub fn Track.new(path: Path) -> Track {
-  var lines = List<Line>(), marks = List<Dot>()
+pub fn WhitePath.new(path: Path) -> WhitePath {
+  var lines = List<Line>(), dots = List<Dot>()
   for k, ball in path.legs {
     color = color_of_leg(path.verdict, k) else continue
     lines.push(Line { start: ball.from, end: ball.target(), color })
-    if ball.marks.latest() is some(mark) {
-      marks.push(Dot { at: plot.spot(mark), color: color * 4 })
+    if ball.bounces.latest() is some(bounce) {
+      dots.push(Dot { at: plot.spot(bounce), color: color * 4 })
     }
   }
 
-  Track { lines: gpu.Buffer.of(lines), marks: gpu.Buffer.of(marks) }
+  WhitePath { lines: gpu.Buffer.of(lines), dots: gpu.Buffer.of(dots) }
 }
 
 // A repeating path is drawn once around, in gold. Any other is white, and soon fades out.
@@ -36,9 +36,9 @@ fn color_of_leg(verdict: Verdict, index: Size) -> Rgb? {
   }
 }
 
-pub fn Track.draw_path(self, edit pass: g.RenderPass, view: Framing) {
+pub fn WhitePath.draw_legs(self, edit pass: g.RenderPass, view: Framing) {
   lines = @lines
-  shapes.draw_strokes(
+  shapes.draw_ribbons(
     edit pass,
     u32(lines.size),
     max(view.pixel * 1.2, 0.004),
@@ -46,9 +46,9 @@ pub fn Track.draw_path(self, edit pass: g.RenderPass, view: Framing) {
   )
 }
 
-pub fn Track.draw_marks(self, edit pass: g.RenderPass) {
-  marks = @marks
-  shapes.draw_dots(edit pass, u32(marks.size), 0.014, k => marks.items()[k])
+pub fn WhitePath.draw_bounces(self, edit pass: g.RenderPass) {
+  dots = @dots
+  shapes.draw_dots(edit pass, u32(dots.size), 0.014, k => dots.items()[k])
 }
 
 pub fn draw_ball(edit pass: g.RenderPass, shot: Shot) {
