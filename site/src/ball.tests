@@ -1,14 +1,8 @@
 import math { tau }
 import shading { direction }
 import ./disc { Disc }
+import ./fixtures { is_at, square }
 import ./outline
-
-fn is_at(point: Vec2, x: F32, y: F32) -> Bool { (point - vec2(x, y)).length() < 0.0001 }
-
-fn square(posts: [Disc] = [], pockets: [Disc] = []) -> Course {
-  corners = [vec2(-1, -1), vec2(1, -1), vec2(1, 1), vec2(-1, 1)]
-  Course(outline.polygon(corners).cushions(), posts, pockets)
-}
 
 fn after(course: Course, from: Vec2, heading: Vec2, now: Tick) -> Ball {
   var ball = Ball.strike(course, from, heading)

@@ -1,9 +1,8 @@
 import ./ball { Ball }
+import ./fixtures { is_at }
 import ./referee { Referee }
 import ./reshaping { Tweak, reshaped }
 import ./scenes { Scene }
-
-fn is_at(point: Vec2, x: F32, y: F32) -> Bool { (point - vec2(x, y)).length() < 0.0001 }
 
 test "every handle but the aim goes where it's dragged" {
   pool = Scene.pool.setup()

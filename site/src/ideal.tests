@@ -1,20 +1,16 @@
 import shading
-import ./outline
+import ./fixtures { square }
 
-fn square(posts: [Disc] = [], pockets: [Disc] = []) -> Course {
-  corners = [vec2<F32>(-1, -1), vec2<F32>(1, -1), vec2<F32>(1, 1), vec2<F32>(-1, 1)]
-  Course(outline.polygon(corners).cushions(), posts, pockets)
-}
-
-fn is_at(point: Vec2<F64>, x: F64, y: F64) -> Bool { (point - vec2(x, y)).length() < 1e-12 }
+fn is_exactly_at(point: Vec2<F64>, x: F64, y: F64) -> Bool { (point - vec2(x, y)).length() < 1e-12 }
 
 const across = Ray { from: vec2(-0.9, 0.3), heading: vec2(1.0, 0.0) }
 
 test "a ball turns right at a post or a cushion" {
   course = square(posts: [Disc { center: Vec2.zero(), radius: 0.5 }])
   [first, second] = bounces(course, across, 2, 0) else panic("it didn't bounce twice")
-  expect is_at(first.from, -0.4, 0.3) and is_at(first.heading, -0.28, 0.96)
-  expect is_at(second.from, -0.4 - 0.7 * 0.28 / 0.96, 1) and is_at(second.heading, -0.28, -0.96)
+  expect is_exactly_at(first.from, -0.4, 0.3) and is_exactly_at(first.heading, -0.28, 0.96)
+  expect is_exactly_at(second.from, -0.4 - 0.7 * 0.28 / 0.96, 1)
+    and is_exactly_at(second.heading, -0.28, -0.96)
 }
 
 test "a pocket ends the path, but not from behind the ball" {
@@ -25,5 +21,5 @@ test "a pocket ends the path, but not from behind the ball" {
 
 test "a jolt moves every leg to its right" {
   [first, second] = bounces(square(), across, 2, 0.01) else panic("it didn't bounce twice")
-  expect is_at(first.from, 1, 0.31) and is_at(second.from, -1, 0.3)
+  expect is_exactly_at(first.from, 1, 0.31) and is_exactly_at(second.from, -1, 0.3)
 }

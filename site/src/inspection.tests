@@ -2,7 +2,7 @@
 import json
 import shading { vec2 }
 import test_tabs { BrowserTab, css, wait }
-import ./disc { Disc }
+import ./fixtures { into_a_crack }
 import ./onlooker {
   frame, go_to, is_on_the_way, lit_count, map_light, open_page, point_at, point_at_map, press_at,
   slow_down_jumps, turns, type_distance, wait_to_arrive, watch,
@@ -115,14 +115,7 @@ test "on the GPU, every ball that's turned back in the triangle comes home at th
 
 test "on the GPU, balls keep the pace in the crack where a post touches a cushion" {
   set_time_limit(10m)
-  setup = Setup {
-    ..Scene.post.setup(),
-    posts: [Disc { center: vec2(0.3, 0.74), radius: 0.36 }],
-    striker: vec2(-0.68, 1.08),
-    aim: 0.02,
-    spread: 0.0175,
-  }
-
+  setup = Setup { ..into_a_crack(spread: 0.0175), striker: vec2(-0.68, 1.08) }
   tab = open_page()
   tab.store(:local, "table", json.encode(setup))
   tab.reload()

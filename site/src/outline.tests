@@ -1,4 +1,4 @@
-fn is_at(point: Vec2, x: F32, y: F32) -> Bool { (point - vec2(x, y)).length() < 0.0001 }
+import ./fixtures { is_at }
 
 test "an ellipse has its foci where Pythagoras puts them" {
   [left, right] = ellipse(1.25, 0.75).foci() else panic("there are no foci")

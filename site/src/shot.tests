@@ -2,6 +2,7 @@ import math { tau }
 import shading { direction, vec2 }
 import ./disc { Disc }
 import ./editing
+import ./fixtures { fast_frame, into_a_crack }
 import ./inspection { Sighting, sight }
 import ./referee { Referee, is_on_time }
 import ./scenes { Scene }
@@ -140,7 +141,7 @@ test "on an orderly table, every ball that's turned back comes home at the same 
   expect shot.members.items().all(member => (member.rebound.end - setup.striker).length() < 0.001)
 }
 
-test "from a hundred meters, as the help says, they come home to within a centimeter" {
+test "from Circle's and Triangle's own striking points, they come home from 100 m to within 1 cm" {
   set_time_limit(5m)
   setup = each(Scene.circle, Scene.triangle).setup()
   var shot = Shot.strike(setup)
@@ -150,20 +151,9 @@ test "from a hundred meters, as the help says, they come home to within a centim
   expect shot.members.items().all(member => (member.rebound.end - setup.striker).length() < 0.01)
 }
 
-// A narrow fan, which goes deep into the crack between a post and the cushion below it.
-fn into_a_crack(gap: F32) -> Setup {
-  Setup {
-    ..Scene.post.setup(),
-    posts: [Disc { center: vec2(0.3, 0.74 - gap), radius: 0.36 }],
-    striker: vec2(-0.7, 1.08),
-    aim: 0.02,
-    spread: 0.00175,
-  }
-}
-
 test "a whole shot keeps the pace in a crack, and a ball that was held there would catch up" {
   set_time_limit(5m)
-  var shot = Shot.strike(Setup { ..into_a_crack(0), spread: 0.175 })
+  var shot = Shot.strike(into_a_crack(spread: 0.175))
   struck = shot.members.items().map(member => member.ball)
   shot.advance(1_050_000, Patch([]))
   expect sightings(shot).all(seen => is_on_time(seen, shot.now))
@@ -188,7 +178,7 @@ test "a whole shot keeps the pace in a crack, and a ball that was held there wou
 
 test "no ball stays stuck in a slit that's a few micrometers wide" {
   set_time_limit(5m)
-  setup = into_a_crack(0.000005)
+  setup = into_a_crack(gap: 0.000005)
   course = setup.course()
 
   // This stretch of the fan comes to the narrowest place almost squarely, after many bounces.
@@ -232,20 +222,17 @@ fn keeps_the_pace(setup: Setup, tint: F32, step: u32) -> Bool {
 }
 
 test "a ball doesn't stop where a post touches a cushion" {
-  expect keeps_the_pace(into_a_crack(0), 0.5, 16_667)
+  expect keeps_the_pace(into_a_crack(), 0.5, 16_667)
 }
 
 // The post is up to 0.03 mm clear of the cushion, or that far into it.
 test "no ball falls behind in any crack, at any pace" (gap: i8, pace: u8, first: u8) {
   set_time_limit(2m)
-  setup = into_a_crack(F32(gap) / 4e6)
+  setup = into_a_crack(gap: F32(gap) / 4e6)
   for k in 0..20 {
     expect keeps_the_pace(setup, (F32(k) + F32(first) / 256) / 20, 4000 + u32(pace) * 1000)
   }
 }
-
-// At the top pace, a frame of a sixtieth of a second.
-const fast_step: u32 = 266_667
 
 test "the brush lights a ball that bounces under it, and again in the same frame" {
   // Each ball meets cushion B at 45°, 0.05 m from its end, and then C.
@@ -258,7 +245,7 @@ test "the brush lights a ball that bounces under it, and again in the same frame
   }
 
   var shot = Shot.strike(setup)
-  shot.advance(fast_step, Patch([vec2(0.47, 0.25)]))
+  shot.advance(fast_frame, Patch([vec2(0.47, 0.25)]))
   expect shot.members.items().all(member => member.is_lit)
 }
 
@@ -279,7 +266,7 @@ test "the same balls are lit, however long the frames are" {
   setup = each(Scene.all.map(scene => scene.setup()) + [between_three_posts()])
   patch = Patch([vec2(0, 0.2), vec2(0.3, 0.8), vec2(0.7, 0.3), vec2(1, 0.7)])
   (slow, fast) =
-    (lit_after(setup, patch, 15, fast_step), lit_after(setup, patch, 1, 15 * fast_step))
+    (lit_after(setup, patch, 15, fast_frame), lit_after(setup, patch, 1, 15 * fast_frame))
   expect List.filled_by(shot_size, k => k).count(k => slow[k] != fast[k]) == 0
 }
 

@@ -1,5 +1,5 @@
 import shading { Vec2, vec2 }
-import ./disc { Disc }
+import ./fixtures { fast_frame, into_a_crack }
 import ./inspection { Sighting, sight }
 import ./referee { Referee, is_on_time }
 import ./reshaping { Tweak, reshaped }
@@ -60,9 +60,6 @@ fn differences<T: Equal>(ours: [T], theirs: [T]) -> Int {
   List.filled_by(ours.size, k => k).count(k => ours[k] != theirs[k])
 }
 
-// At the top pace, a frame of a sixtieth of a second.
-const fast_frame: u32 = 266_667
-
 test "60 m on the stadium is the same for every ball, however it's reached" {
   set_time_limit(10m)
   setup = Scene.stadium.setup()
@@ -82,14 +79,7 @@ test "60 m on the stadium is the same for every ball, however it's reached" {
 
 test "a jump's long steps leave no ball late for a turn in a crack" {
   set_time_limit(10m)
-  setup = Setup {
-    ..Scene.post.setup(),
-    posts: [Disc { center: vec2(0.3, 0.74), radius: 0.36 }],
-    striker: vec2(-0.7, 1.08),
-    aim: 0.02,
-    spread: 0.175,
-  }
-
+  setup = into_a_crack(spread: 0.175)
   var played = Reel(setup), jumped = Reel(setup)
   played.play(21, 50_000)
   played.turn_back()
