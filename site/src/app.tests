@@ -1,7 +1,8 @@
 import test_tabs { BrowserTab, css, open_tab, role, wait }
 import ./onlooker {
-  brightness, counts, number_in, frame, gathered, is_bare_cloth, is_wood, light_near, map_light,
-  open_page, point_at, point_at_map, press_at, table_color, watch,
+  brightness, brush_between, counts, drag_through, frame, gathered, is_bare_cloth, is_wood,
+  light_near, lit_count, map_light, number_in, open_page, pick_up_at, point_at, press_at,
+  table_color, watch,
 }
 
 with test_tabs
@@ -100,8 +101,7 @@ test "a dragged cushion bends, with a preview of the rays, and Undo straightens 
   set_time_limit(5m)
   tab = open_page()
   expect tab.count(css(".focus")) == 2
-  point_at(tab, 0, -1.08)
-  tab.pointer_down()
+  pick_up_at(tab, 0, -1.08)
   point_at(tab, 0, -0.9)
   point_at(tab, 0, -0.7)
   watch(tab, 1)
@@ -174,10 +174,7 @@ test "a post can be added, made larger and erased" {
   tab = open_page()
   tab.click("Add post")
   press_at(tab, 0.5, 0.3)
-  point_at(tab, 0.34, 0.3)
-  tab.pointer_down()
-  point_at(tab, 0.1, 0.3)
-  tab.pointer_up()
+  drag_through(tab, [(0.34, 0.3), (0.1, 0.3)])
   watch(tab, 1)
   expect is_wood(table_color(tab, 0.5, -0.05)) and is_bare_cloth(table_color(tab, 0.5, -0.15))
 
@@ -246,14 +243,10 @@ test "brushing the map lights the balls that bounced there, and dims the rest" {
 
   // Every ball has bounced straight back, and is 0.74 m from the middle. The stroke is under
   // cushion C, which is at the top, and with the brush's own width it covers 11% of the rim.
-  point_at_map(tab, 0.2875, 0)
-  tab.pointer_down()
-  point_at_map(tab, 0.3375, 0)
-  tab.pointer_up()
+  brush_between(tab, (0.2875, 0), (0.3375, 0))
   wait(frame)
   watch(tab, 1)
-  lit = number_in(tab.texts(css("#lit"))[0].replace(" lit on the table", ""))
-  expect 10_800 < lit < 11_200
+  expect 10_800 < lit_count(tab) < 11_200
   expect light_near(tab, 0, -0.74) > 235 and light_near(tab, 0, 0.74) < 190
   expect map_light(tab, 0.3125, 7.2) > 120
 
@@ -412,8 +405,7 @@ test "the map follows a drag before the shot is struck" {
   set_time_limit(5m)
   tab = open_page()
   tab.click("Circle")
-  point_at(tab, 0, 0)
-  tab.pointer_down()
+  pick_up_at(tab, 0, 0)
   watch(tab, 1)
   expect map_light(tab, 0.56, 0) > 150 and map_light(tab, 0.56, 20) < 45
   expect counts(tab)[2] == "0.0 m"

@@ -1,9 +1,9 @@
 // What a change to the table does to a shot that's paused.
 import test_tabs { BrowserTab, css, wait }
 import ./onlooker {
-  counts, frame, gathered, go_to, is_on_the_way, millimeters_gathered, number_in, open_page,
-  open_pool, rolled, slow_down_jumps, turns, type_distance, wait_to_arrive, brightness,
-  is_bare_cloth, is_wood, light_near, map_light, point_at, press_at, table_color, watch,
+  counts, frame, gathered, go_to, is_bare_cloth, is_on_the_way, is_wood, light_near,
+  millimeters_gathered, number_in, open_page, open_pool, pick_up_at, point_at, press_at, rolled,
+  slow_down_jumps, table_color, turns, type_distance, wait_to_arrive, watch,
 }
 
 with test_tabs
@@ -215,8 +215,7 @@ test "the curves follow a drag, and the moment is back when it's let go" {
 
   // The first drag never moves, and the second bends the cushion.
   for end in [-1.08, -0.7] {
-    point_at(tab, 0, -1.08)
-    tab.pointer_down()
+    pick_up_at(tab, 0, -1.08)
     if end != -1.08 { point_at(tab, 0, end) }
     watch(tab, 1)
     expect light_near(tab, 0.6, 0.3) > 60 and is_wood(table_color(tab, 0, end - 0.04))

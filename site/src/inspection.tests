@@ -4,8 +4,8 @@ import shading { vec2 }
 import test_tabs { BrowserTab, css, wait }
 import ./fixtures { into_a_crack }
 import ./onlooker {
-  frame, go_to, is_on_the_way, lit_count, map_light, open_page, point_at, point_at_map, press_at,
-  slow_down_jumps, turns, type_distance, wait_to_arrive, watch,
+  brush_between, dab, drag_through, frame, go_to, is_on_the_way, lit_count, map_light, open_page,
+  pick_up_at, point_at_map, press_at, slow_down_jumps, turns, type_distance, wait_to_arrive, watch,
 }
 import ./path { Path }
 import ./referee { Motion, Referee, is_on_time }
@@ -69,10 +69,7 @@ test "on the GPU, the balls keep the rules on every table" {
 test "on the GPU, the balls keep the rules on a reshaped table, and when they're turned back" {
   set_time_limit(10m)
   tab = open_page()
-  point_at(tab, 0, -1.08)
-  tab.pointer_down()
-  point_at(tab, 0.1, -0.4)
-  tab.pointer_up()
+  drag_through(tab, [(0.0, -1.08), (0.1, -0.4)])
   tab.click("Add post")
   press_at(tab, -0.9, 0.75)
   tab.click("Cut pocket")
@@ -238,10 +235,7 @@ test "on the GPU, lit balls can be followed back to the start" {
   watch(tab, 1)
   ruling = map_light(tab, 0.8, -44)
   go_to(tab, "2")
-  point_at_map(tab, 0.3, 30)
-  tab.pointer_down()
-  point_at_map(tab, 0.3, 60)
-  tab.pointer_up()
+  brush_between(tab, (0.3, 30), (0.3, 60))
   (lit, count) = (next_snapshots(1)[0].lit, lit_count(tab))
   expect 2000 < count < 10_000
 
@@ -254,18 +248,12 @@ test "on the GPU, lit balls can be followed back to the start" {
   expect map_light(tab, 0.8, -44) > ruling + 30
 }
 
-fn dab(tab: BrowserTab) {
-  point_at_map(tab, 0.3, 20)
-  tab.pointer_down()
-  tab.pointer_up()
-}
-
 test "on the GPU, a jump lights the balls that playing would, and one that's overtaken lights none" {
   set_time_limit(10m)
   tab = open_page()
   tab.click("Triangle")
   go_to(tab, "0")
-  dab(tab)
+  dab(tab, 0.3, 20)
   tab.click("Play")
   wait(5s)
   tab.click("Pause")
@@ -273,14 +261,14 @@ test "on the GPU, a jump lights the balls that playing would, and one that's ove
 
   tab.click("Strike")
   go_to(tab, "0")
-  dab(tab)
+  dab(tab, 0.3, 20)
   type_distance(tab, "1000")
   expect is_on_the_way(tab)
   expect seen_at(tab, "20") == played and lit_count(tab) == count
 
   // A new stroke lights only those whose latest bounce is under it, even if it's just like the
   // last.
-  dab(tab)
+  dab(tab, 0.3, 20)
   wait(frame)
   expect 0 < lit_count(tab) < count / 4
 }
@@ -290,14 +278,14 @@ test "on the GPU, a stroke that's made during a jump counts from the moment on s
   tab = open_page()
   tab.click("Pool")
   go_to(tab, "1")
-  dab(tab)
+  dab(tab, 0.3, 20)
   brushed_first = seen_at(tab, "600")
   expect brushed_first.lit.count(is_lit => is_lit) > 5
 
   tab.click("Clear the brush")
   go_to(tab, "1")
   type_distance(tab, "600")
-  dab(tab)
+  dab(tab, 0.3, 20)
   expect is_on_the_way(tab)
   wait_to_arrive(tab)
   expect next_snapshots(1)[0] == brushed_first
@@ -322,10 +310,7 @@ test "on the GPU, the stroke outlasts a change, and lights what it would from th
   set_time_limit(10m)
   tab = open_page()
   go_to(tab, "2")
-  point_at_map(tab, 0.3, 30)
-  tab.pointer_down()
-  point_at_map(tab, 0.3, 60)
-  tab.pointer_up()
+  brush_between(tab, (0.3, 30), (0.3, 60))
   before = next_snapshots(1)[0]
   tab.press_in("Striking point", "up")
   wait_to_arrive(tab)
@@ -342,10 +327,9 @@ test "on the GPU, a change lights from the strike, but a later stroke or an idle
   tab.click("Triangle")
   slow_down_jumps(tab)
   go_to(tab, "60")
-  dab(tab)
+  dab(tab, 0.3, 20)
   (brushed, count) = (next_snapshots(1)[0], lit_count(tab))
-  point_at(tab, 0, 0.36)
-  tab.pointer_down()
+  pick_up_at(tab, 0, 0.36)
   wait(frame)
   tab.pointer_up()
   expect next_snapshots(1)[0] == brushed
@@ -374,9 +358,7 @@ test "on the GPU, drawing a paused picture again moves no ball, mark or moment, 
   tab = open_page()
   tab.click("Circle")
   go_to(tab, "2")
-  point_at_map(tab, 0.5625, 0)
-  tab.pointer_down()
-  tab.pointer_up()
+  dab(tab, 0.5625, 0)
   go_to(tab, "5")
   tab.click("Turn back")
   before = seen_at(tab, "7")

@@ -23,12 +23,17 @@ pub fn open_pool() -> BrowserTab {
   tab
 }
 
-// Draws this many frames.
-pub fn watch(tab: BrowserTab, frames: Int) {
+// Draws the frames that pass during these steps.
+pub fn drawn(tab: BrowserTab, steps: fn()) {
   tab.set_gpu_drawing(true)
-  wait(frame * frames)
+  steps()
   tab.set_gpu_drawing(false)
 }
+
+// Draws this many frames.
+pub fn watch(tab: BrowserTab, frames: Int) { drawn(tab, () => wait(frame * frames)) }
+
+pub fn watch_jump(tab: BrowserTab, meters: Str) { drawn(tab, () => go_to(tab, meters)) }
 
 // The pixel of the table's canvas for a place that's given in meters.
 fn pixel_of(tab: BrowserTab, x: F64, y: F64) -> (F64, F64) {
@@ -42,11 +47,27 @@ pub fn point_at(tab: BrowserTab, x: F64, y: F64) {
   tab.point_at(css(".stage"), left, top)
 }
 
-pub fn press_at(tab: BrowserTab, x: F64, y: F64) {
+// With `let_go_at`, this makes a drag that a test can interrupt.
+pub fn pick_up_at(tab: BrowserTab, x: F64, y: F64) {
   point_at(tab, x, y)
   tab.pointer_down()
+}
+
+pub fn let_go_at(tab: BrowserTab, x: F64, y: F64) {
+  point_at(tab, x, y)
   tab.pointer_up()
 }
+
+// Presses at the first of these places on the table, and lets go at the last.
+pub fn drag_through(tab: BrowserTab, places: [(F64, F64)]) {
+  for k, (x, y) in places {
+    if k == 0 { pick_up_at(tab, x, y) } else { point_at(tab, x, y) }
+  }
+
+  tab.pointer_up()
+}
+
+pub fn press_at(tab: BrowserTab, x: F64, y: F64) { drag_through(tab, [(x, y)]) }
 
 pub fn table_color(tab: BrowserTab, x: F64, y: F64) -> TestColor {
   (left, top) = pixel_of(tab, x, y)
@@ -128,4 +149,19 @@ pub fn map_light(tab: BrowserTab, rim: F64, angle: F64) -> Int {
 pub fn point_at_map(tab: BrowserTab, rim: F64, angle: F64) {
   (left, top) = map_pixel(tab, rim, angle)
   tab.point_at(css("#map"), left, top)
+}
+
+// Each end of the stroke is a place along the rim and an angle.
+pub fn brush_between(tab: BrowserTab, from: (F64, F64), to: (F64, F64)) {
+  point_at_map(tab, from.0, from.1)
+  tab.pointer_down()
+  point_at_map(tab, to.0, to.1)
+  tab.pointer_up()
+}
+
+// With `is_drawn`, the frames of the press itself are drawn.
+pub fn dab(tab: BrowserTab, rim: F64, angle: F64, is_drawn: Bool = false) {
+  point_at_map(tab, rim, angle)
+  if is_drawn { drawn(tab, () => tab.pointer_down()) } else { tab.pointer_down() }
+  tab.pointer_up()
 }

@@ -2,7 +2,7 @@ import json
 import shading { vec2 }
 import test_tabs { BrowserTab, css, open_tab, wait }
 import ./disc { Disc }
-import ./onlooker { open_page, point_at }
+import ./onlooker { drag_through, open_page }
 import ./outline { Outline }
 
 with test_tabs
@@ -103,16 +103,6 @@ test "two tabs each keep their own table, and the page goes on if it can't save"
   first.set_storage_full(true)
   first.press("o")
   expect rim(first) == "ABCDEFGH12" and rim(second) == "AB1" and rim(open_tab("/")) == "AB1"
-}
-
-// Presses at the first of these places on the table, and lets go at the last.
-fn drag_through(tab: BrowserTab, places: [(F64, F64)]) {
-  for k, (x, y) in places {
-    point_at(tab, x, y)
-    if k == 0 { tab.pointer_down() }
-  }
-
-  tab.pointer_up()
 }
 
 test "a click that changes nothing leaves the table that another tab saved" {

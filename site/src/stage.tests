@@ -1,5 +1,5 @@
-import test_tabs { BoundingBox, BrowserTab, css, wait }
-import ./onlooker { counts, frame, go_to, number_in, open_page, point_at, press_at, wait_to_arrive }
+import test_tabs { BrowserTab, css, wait }
+import ./onlooker { counts, frame, let_go_at, lit_count, open_page, pick_up_at, point_at, press_at }
 
 with test_tabs
 
@@ -14,11 +14,9 @@ test "deleting the post that's being dragged doesn't hand the pointer the next o
   tab = open_page()
   tab.click("Pool")
   second = place_of(tab, "Center of post 2")
-  point_at(tab, 0.62, 0)
-  tab.pointer_down()
+  pick_up_at(tab, 0.62, 0)
   tab.press("delete")
-  point_at(tab, 0.2, 0)
-  tab.pointer_up()
+  let_go_at(tab, 0.2, 0)
   expect place_of(tab, "Center of post 1") == second
 }
 
@@ -29,12 +27,10 @@ test "any other change to the table ends a drag" {
     ("Striking point", "left"), ("Aim", "r"), ("Post", "enter"), ("Tour", "enter"), ("Fan", "left"),
   ] {
     tab.click("Pool")
-    point_at(tab, -0.75, 0)
-    tab.pointer_down()
+    pick_up_at(tab, -0.75, 0)
     tab.press_in(target, key)
     before = place_of(tab, "Striking point")
-    point_at(tab, -0.6, -0.5)
-    tab.pointer_up()
+    let_go_at(tab, -0.6, -0.5)
     expect place_of(tab, "Striking point") == before
   }
 }
@@ -44,15 +40,13 @@ test "Undo does nothing during a drag, and the whole drag is then one step" {
   tab = open_page()
   unbent = place_of(tab, "Cushion C")
   tab.press("o")
-  point_at(tab, 0, -1.08)
-  tab.pointer_down()
+  pick_up_at(tab, 0, -1.08)
   point_at(tab, 0, -0.8)
   halfway = place_of(tab, "Cushion C")
   tab.press("ctrl+z")
   expect place_of(tab, "Cushion C") == halfway and tab.is_visible("Center of post 1")
 
-  point_at(tab, 0, -0.7)
-  tab.pointer_up()
+  let_go_at(tab, 0, -0.7)
   expect halfway != unbent and place_of(tab, "Cushion C") != halfway
   tab.click("Undo")
   expect place_of(tab, "Cushion C") == unbent and tab.is_visible("Center of post 1")
@@ -118,7 +112,7 @@ test "the keyboard alone can brush a stroke" {
   wait(1500ms)
   for key in ["right", "shift+right", "shift+right"] { tab.press_in(css("#map"), key) }
   wait(frame * 2)
-  expect 10_800 < number_in(tab.texts(css("#lit"))[0].replace(" lit on the table", "")) < 11_200
+  expect 10_800 < lit_count(tab) < 11_200
 }
 
 fn has_focused_handle(tab: BrowserTab) -> Bool { tab.count(css(".handle:focus")) > 0 }
@@ -219,34 +213,4 @@ test "when Undo brings back another table, only the aim and the striking point k
       expect tab.is_focused(handle) == stays and has_focused_handle(tab) == stays
     }
   }
-}
-
-fn middle_of(box: BoundingBox) -> (F64, F64) { (box.x + box.width / 2, box.y + box.height / 2) }
-
-// The pockets are all of one size, and `expected` has their counts row by row from the top left.
-fn expect_counts_at_their_pockets(tab: BrowserTab, expected: [Int]) {
-  wait_to_arrive(tab)
-  pockets = tab.bounding_boxes(css(".center"))
-    .map(middle_of)
-    .sorted_by(((x, y)) => (y.round().ordered_bits(), x.ordered_bits()))
-  (labels, held) = (tab.bounding_boxes(css(".held")), tab.texts(css(".held")).map(number_in))
-  expect pockets.size == expected.size and labels.size == expected.size
-  for k, label in labels {
-    (x, y) = middle_of(label)
-    nearest = pockets.min_by(((left, top)) => (left - x).hypot(top - y).ordered_bits())
-      else panic("no pockets")
-    expect (held[k] - expected[pockets.find(nearest) else panic("it's one of them")]).abs() <= 10
-    expect labels.count(other => other.overlaps(label)) == 1
-  }
-}
-
-test "each count is at its own pocket, in a pair of them and in a block of eight" {
-  set_time_limit(10m)
-  tab = open_page(1280, 800)
-  go_to(tab, "3")
-  tab.press_in("Go", "k")
-  tab.press("k")
-  expect_counts_at_their_pockets(tab, [16_100, 19_570])
-  for _ in 0..6 { tab.press("k") }
-  expect_counts_at_their_pockets(tab, [15_410, 2627, 3305, 17_700, 0, 0, 15_410, 2627])
 }

@@ -1,7 +1,7 @@
 import test_tabs { BrowserTab, TestColor, css, wait }
 import ./onlooker {
-  brightness, frame, go_to, is_bare_cloth, map_light, open_page, press_at, type_distance,
-  table_color, watch, light_near, point_at_map, rolled, lit_count,
+  brightness, dab, drawn, frame, go_to, is_bare_cloth, light_near, lit_count, map_light, open_page,
+  press_at, rolled, table_color, type_distance, watch, watch_jump,
 }
 
 with test_tabs
@@ -13,12 +13,6 @@ fn open_circle() -> BrowserTab {
   press_at(tab, 0, 0)
   tab.type("Trails", "0")
   tab
-}
-
-fn watch_jump(tab: BrowserTab, meters: Str) {
-  tab.set_gpu_drawing(true)
-  go_to(tab, meters)
-  tab.set_gpu_drawing(false)
 }
 
 fn light_at_radius(tab: BrowserTab, radius: F64) -> Int {
@@ -81,14 +75,15 @@ test "a change while paused leaves the changed shot's trails and map, and none o
   // This is the bounce of the ball that was struck straight up from off center.
   (height, old_bounce) = (tab.bounding_box(css("#table")).height, map_light(tab, 0.219, 33.6))
 
-  tab.set_gpu_drawing(true)
-  tab.click("Redo")
-  wait(frame)
+  drawn(tab, () => {
+    tab.click("Redo")
+    wait(frame)
+  })
+
   changed = (light_at_radius(tab, 0.3), light_at_radius(tab, 0.8), map_light(tab, 0.219, 33.6))
   expect tab.bounding_box(css("#table")).height != height
   expect map_light(tab, 0.56, 0) > 150 and changed.0 > 45 and changed.2 < 45 < old_bounce
 
-  tab.set_gpu_drawing(false)
   tab.click("Strike")
   go_to(tab, "0")
   watch_jump(tab, "1.2")
@@ -96,18 +91,8 @@ test "a change while paused leaves the changed shot's trails and map, and none o
     == (light_at_radius(tab, 0.3), light_at_radius(tab, 0.8), map_light(tab, 0.219, 33.6))
 }
 
-// The middle of cushion E on the circle.
-fn dab(tab: BrowserTab, rim: F64 = 0.5625) {
-  point_at_map(tab, rim, 0)
-  drawn(tab, () => tab.pointer_down())
-  tab.pointer_up()
-}
-
-fn drawn(tab: BrowserTab, step: fn()) {
-  tab.set_gpu_drawing(true)
-  step()
-  tab.set_gpu_drawing(false)
-}
+// The middle of cushion E on the circle is this far along the rim.
+const middle_of_e = 0.5625
 
 test "a paused shot's bright point stays in view under a dab, and is as bright again once that's cleared" {
   set_time_limit(10m)
@@ -116,7 +101,7 @@ test "a paused shot's bright point stays in view under a dab, and is as bright a
   go_to(tab, "0")
   watch_jump(tab, "4")
   at_first = light_near(tab, 0.55, 0)
-  dab(tab)
+  dab(tab, middle_of_e, 0, is_drawn: true)
   watch(tab, 1)
   expect 2000 < lit_count(tab) < 10_000 and 120 < light_near(tab, 0.55, 0) < at_first
   drawn(tab, () => tab.click("Clear the brush"))
@@ -218,16 +203,16 @@ test "a second stroke shows the trails of all the balls again, and a step leaves
   go_to(tab, "0")
   watch_jump(tab, "1.5")
   plain = light_at_radius(tab, 0.95)
-  dab(tab, 0.3)
+  dab(tab, 0.3, 0, is_drawn: true)
   dimmed = light_at_radius(tab, 0.95)
-  dab(tab, 0.8)
+  dab(tab, 0.8, 0, is_drawn: true)
   expect 42 < dimmed < plain and light_at_radius(tab, 0.95) == dimmed
 
   // A jump under a stroke leaves the unlit balls' trails all but dark.
   go_to(tab, "0")
   watch_jump(tab, "1.5")
   expect light_at_radius(tab, 0.95) < dimmed - 10
-  dab(tab, 0.3)
+  dab(tab, 0.3, 0, is_drawn: true)
   expect light_at_radius(tab, 0.95) == dimmed
 
   drawn(tab, () => tab.press("n"))
@@ -239,6 +224,6 @@ test "a stroke on a shot that's playing starts its trails afresh" {
   tab = open_circle()
   watch(tab, 3)
   expect light_at_radius(tab, 0.4) > 60
-  dab(tab)
+  dab(tab, middle_of_e, 0, is_drawn: true)
   expect light_at_radius(tab, 0.4) < 36 and tab.is_visible("Pause")
 }
