@@ -11,6 +11,7 @@ import ./scenes { Scene }
 import ./session
 import ./stage
 import ./timeline_bar
+import ./tools
 
 with Inspector = Nobody {}
 
@@ -28,7 +29,7 @@ view Page() {
       <timeline_bar.TimelineBar/>
       <p class="caption">{session.scene.map(scenes.caption) else "A table of your own."}</p>
       <Toolbar/>
-      <p class="advice">{stage.advice}</p>
+      <p class="advice">{tools.advice}</p>
     </footer>
     <aside>
       <section><bounce_map.BounceMap/></section>
@@ -76,7 +77,7 @@ view Toolbar() {
       />
       <IconButton command={:turn_back} icon={icons.rewind}/>
     </div>
-    <stage.Tools/>
+    <tools.Tools/>
     <div class="row">
       <IconButton command={:undo} icon={icons.undo_2} disabled={not session.history.can_undo()}/>
       <IconButton command={:redo} icon={icons.redo_2} disabled={not session.history.can_redo()}/>

@@ -1,8 +1,8 @@
 // What the toolbar's buttons and the keyboard's shortcuts do.
 import widgets/shortcuts
 import ./brush
+import ./keyboard
 import ./session
-import ./stage
 
 pub table Command | label: Str        | keys: Str {
   strike          | "Strike"          | "s"
@@ -40,8 +40,8 @@ pub fn run(command: Command) {
     :nudge_back => session.step(-1)
     :nudge_on => session.step(1)
     :find_repeat => session.find_repeat()
-    :add_post => stage.add(:post)
-    :cut_pocket => stage.add(:pocket)
+    :add_post => keyboard.add(:post)
+    :cut_pocket => keyboard.add(:pocket)
     :clear_brush => brush.clear()
     :undo => session.undo()
     :redo => session.redo()

@@ -8,6 +8,7 @@ import ./setup { Setup }
 const aim_reach: F32 = 0.3
 const aim_margin: F32 = 0.03
 const snap_distance: F32 = 0.06
+const erase_reach: F32 = 0.02
 const least_radius: F32 = 0.04
 const most_radius: F32 = 0.8
 
@@ -127,12 +128,14 @@ pub fn place_striker(edit setup: Setup, point: Vec2) -> Handle? {
   if adopt(edit setup, proposed) { Handle.striker } else { none }
 }
 
-// Removes the topmost post or pocket at a point.
+// Removes the topmost post that's within `erase_reach` of a point, even if the point is in a
+// pocket. Only if there's none does it remove the topmost pocket that's as near.
 pub fn erase(edit setup: Setup, point: Vec2) {
   claim if old setup.is_playable() { setup.is_playable() }
 
   for kind in Kind.all {
-    if discs(setup, kind).find_last_where(disc => disc.distance_to(point) <= 0.02) is some(index) {
+    topmost = discs(setup, kind).find_last_where(disc => disc.distance_to(point) <= erase_reach)
+    if topmost is some(index) {
       remove(edit setup, :center(kind, index))
       return
     }
