@@ -1,8 +1,8 @@
 import test_tabs { BrowserTab, css, open_tab, role, wait }
 import ./onlooker {
-  brightness, brush_between, counts, drag_through, frame, gathered, is_bare_cloth, is_wood,
+  brightness, brush_between, counts, drag_through, frame, gathered, go_to, is_bare_cloth, is_wood,
   light_near, lit_count, map_light, number_in, open_page, pick_up_at, point_at, press_at,
-  table_color, watch,
+  table_color, wait_to_arrive, watch,
 }
 
 with test_tabs
@@ -32,6 +32,31 @@ test "the ring spreads from one focus of the oval, leaves trails, and meets at t
   watch(tab, 1)
   expect light_near(tab, 1.041, 0) > 245
   expect light_near(tab, -0.541, 0) < 130
+}
+
+test "the example in README.md runs as shown" {
+  set_time_limit(10m)
+  tab = open_page()
+  tab.click("Oval")
+  go_to(tab, "2.99")
+  expect gathered(tab) == "16.9 mm"
+  tab.click("Step on 1 cm")
+  wait_to_arrive(tab)
+  expect counts(tab) == ["100,000", "0", "3.000 m"] and gathered(tab) == "0.0 mm"
+
+  tab.click("Cushion C")
+  for (key, presses, expected) in [
+    ("up", 1, "75.6 mm"), ("up", 2, "223.5 mm"), ("ctrl+z", 3, "0.0 mm"),
+  ] {
+    for _ in 0..presses { tab.press(key) }
+    wait_to_arrive(tab)
+    expect counts(tab)[2] == "3.000 m" and gathered(tab) == expected
+  }
+
+  tab.click("Cut pocket")
+  press_at(tab, 1.041, 0)
+  wait_to_arrive(tab)
+  expect counts(tab) == ["0", "100,000", "3.000 m"]
 }
 
 test "posts and pockets are drawn where they stand" {
